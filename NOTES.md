@@ -1,0 +1,19 @@
+# Notes
+
+## Open questions
+- **Is the expected warp measured before or after the supports pin the board?** Before, here: it's
+  the warp of the board as it arrives. So more supports leave less warp, and layouts can be compared.
+- **Is it a typical warp or the worst?** Every board gets all of it, in a different shape. The
+  failure rates are those of boards that are as warped as you said.
+- **Do the supports tilt too?** Yes. Warp is zero at a support, but the height there is the tilt.
+- **Is there one stroke, or one for each probe?** The fixture has one, and a probe may have its own.
+- **How wavy is a real board?** The spec doesn't say. These have about one hump or hollow across the
+  board, with a weaker ripple half that size. A local buckle between close supports isn't modelled.
+
+## Rules that must always hold
+1. Each probe on each board is exactly one of touching, bottomed out or lost.
+2. Only a probe's height and its stroke's two ends decide which, and a height at an end is touching.
+3. Warp is exactly zero at every support.
+4. No board is tilted by more than the fixture's tolerance.
+5. The summary counts as many failures as there are marks in the pictures.
+6. The same fixture and seed give the same boards, so I can run a result again.
