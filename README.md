@@ -1,0 +1,3 @@
+# warpcheck
+
+Finds the spring probes of a bed-of-nails fixture that will fail on warped boards.
