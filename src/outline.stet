@@ -1,0 +1,92 @@
+// The shape of a board, seen from above with y going up.
+
+// A kilometre, in micrometres. Up to this, the geometry below is exact in an Int.
+pub const max_length = 1_000_000_000
+
+pub type Coordinate = Int where -max_length <= it <= max_length
+pub data Point { x: Coordinate, y: Coordinate }
+
+// The rectangle around a board.
+pub data Bounds { left: Coordinate, right: Coordinate, bottom: Coordinate, top: Coordinate }
+  where left < right, bottom < top
+
+pub fn Bounds.width(self) -> Int { @right - @left }
+
+pub fn Bounds.height(self) -> Int { @top - @bottom }
+
+pub fn Bounds.contains(self, point: Point) -> Bool {
+  @left <= point.x <= @right and @bottom <= point.y <= @top
+}
+
+// A polygon whose edges don't cross. Its corners may go around in either direction.
+pub type Outline { pub readonly corners: List<Point>, pub readonly bounds: Bounds }
+
+pub table BadOutline | message: Str {
+  no_area            | "needs three corners that aren't in one line"
+  crossing           | "has edges that cross; list the corners in order around the board"
+}
+
+pub fn Outline.new(corners: [Point]) -> Outline {
+  if is_in_one_line(corners) { fail BadOutline.no_area }
+  if has_crossing(edges_of(corners)) { fail BadOutline.crossing }
+
+  var left = corners[0].x, right = left, bottom = corners[0].y, top = bottom
+  for corner in corners {
+    left = min(left, corner.x)
+    right = max(right, corner.x)
+    bottom = min(bottom, corner.y)
+    top = max(top, corner.y)
+  }
+
+  Outline { corners: copy corners, bounds: Bounds { left, right, bottom, top } }
+}
+
+// A point on an edge is on the board.
+pub fn Outline.contains(self, point: Point) -> Bool {
+  claim if result { @bounds.contains(point) }
+
+  if not @bounds.contains(point) { return false }
+  edges = edges_of(@corners)
+  edges.any(edge => edge.contains(point)) or edges.count(edge => edge.is_right_of(point)) % 2 == 1
+}
+
+data Edge { from: Point, to: Point }
+
+fn edges_of(corners: [Point]) -> List<Edge> {
+  List.filled_by(corners.size, i => Edge { from: corners[i], to: corners[(i + 1) % corners.size] })
+}
+
+// Returns 1 if the point is to the left as you walk along the edge, -1 if it's to the right, and 0
+// if it's in line.
+fn Edge.side(self, point: Point) -> Int {
+  ((@to.x - @from.x) * (point.y - @from.y) - (@to.y - @from.y) * (point.x - @from.x)).sign()
+}
+
+fn Edge.contains(self, point: Point) -> Bool {
+  @side(point) == 0
+    and min(@from.x, @to.x) <= point.x <= max(@from.x, @to.x)
+    and min(@from.y, @to.y) <= point.y <= max(@from.y, @to.y)
+}
+
+// Whether a ray going right from the point meets this edge. An edge has its lower end but not its
+// upper one, so that a ray through a corner isn't counted twice.
+fn Edge.is_right_of(self, point: Point) -> Bool {
+  (@from.y <= point.y < @to.y and @side(point) > 0)
+    or (@to.y <= point.y < @from.y and @side(point) < 0)
+}
+
+fn Edge.straddles(self, other: Edge) -> Bool { other.side(@from) * other.side(@to) < 0 }
+
+fn has_crossing(edges: [Edge]) -> Bool {
+  for i, edge in edges {
+    if edges[..i].any(other => edge.straddles(other) and other.straddles(edge)) { return true }
+  }
+
+  false
+}
+
+fn is_in_one_line(corners: [Point]) -> Bool {
+  from = corners.first() else return true
+  to = corners.first_where(corner => corner != from) else return true
+  corners.all(corner => Edge { from, to }.side(corner) == 0)
+}
