@@ -1,0 +1,109 @@
+// A test fixture and the board that it holds, read from the user's JSON file.
+import json { Json }
+import ./contact { Stroke }
+import ./outline { Coordinate, Outline, Point, max_length }
+
+// In micrometres.
+pub type Allowance = Int where 0 <= it <= max_length
+
+pub data Probe { name: Text, at: Point, stroke: Stroke }
+
+pub type Fixture {
+  pub readonly outline: Outline,
+  pub readonly supports: List<Point>,
+  pub readonly probes: List<Probe>,
+  pub readonly stroke: Stroke,  // The stroke of each probe that doesn't have its own.
+  pub readonly warp: Allowance,
+  pub readonly tilt: Allowance,
+}
+  claim every probe in @probes { @outline.bounds.contains(probe.at) }
+
+// `field` is a path in the file, such as probes[2].name, and is empty for the whole file.
+pub data BadFixture { field: Text, reason: Text }
+
+data FixtureFile is Json {
+  outline_mm: List<Millimetres>,
+  supports_mm: List<Millimetres>,
+  probes: List<ProbeEntry>,
+  stroke_um: StrokeEntry,
+  warp_um: Allowance,
+  tilt_um: Allowance,
+}
+
+type Millimetres = (F64, F64)
+data ProbeEntry { name: Text, at_mm: Millimetres, stroke_um: StrokeEntry? }
+data StrokeEntry { low: Coordinate, high: Coordinate }
+
+pub fn parse(source: [u8]) -> Fixture {
+  file = json.decode_strict<FixtureFile>(source) catch e {
+    fail BadFixture { field: e.path, reason: "{e.reason}" }
+  }
+
+  outline = read_outline(file.outline_mm)
+  stroke = read_stroke(file.stroke_um, "stroke_um")
+  var supports = List<Point>()
+  for i, position in file.supports_mm {
+    supports.push(read_point_on(outline, position, "supports_mm[{i}]"))
+  }
+
+  probes = read_probes(file.probes, outline, stroke)
+  Fixture { outline, supports, probes, stroke, warp: file.warp_um, tilt: file.tilt_um }
+}
+
+fn read_outline(positions: [Millimetres]) -> Outline {
+  var corners = List<Point>()
+  for i, position in positions { corners.push(read_point(position, "outline_mm[{i}]")) }
+  Outline(corners) catch e { fail BadFixture { field: "outline_mm", reason: e.message } }
+}
+
+fn read_probes(entries: [ProbeEntry], outline: Outline, usual_stroke: Stroke) -> List<Probe> {
+  claim if succeeds {
+    every probe in result { outline.bounds.contains(probe.at) }
+  }
+
+  var probes = List<Probe>(), names = Set<Text>()
+  for i, entry in entries {
+    name = entry.name
+    if name.is_blank() or name.char_list().any(char => char.is_unsafe_to_print()) {
+      fail BadFixture { field: "probes[{i}].name", reason: "must be one line of printable text" }
+    }
+
+    if names.has(name) {
+      fail BadFixture { field: "probes[{i}].name", reason: "another probe is named {name}" }
+    }
+
+    names.add(name)
+    at = read_point_on(outline, entry.at_mm, "probes[{i}].at_mm")
+    stroke = match entry.stroke_um {
+      some(own) => read_stroke(own, "probes[{i}].stroke_um")
+      none => usual_stroke
+    }
+
+    probes.push(Probe { name, at, stroke })
+  }
+
+  probes
+}
+
+fn read_stroke(entry: StrokeEntry, field: Str) -> Stroke {
+  if entry.low > entry.high { fail BadFixture { field, reason: "low is above high" } }
+  Stroke { low: entry.low, high: entry.high }
+}
+
+fn read_point_on(outline: Outline, position: Millimetres, field: Str) -> Point {
+  claim if succeeds { outline.bounds.contains(result) }
+
+  point = read_point(position, field)
+  if not outline.contains(point) { fail BadFixture { field, reason: "is off the board" } }
+  point
+}
+
+fn read_point(position: Millimetres, field: Str) -> Point {
+  Point { x: read_coordinate(position.0, field), y: read_coordinate(position.1, field) }
+}
+
+// CAD programs export more decimal places than matter, so this rounds to a micrometre.
+fn read_coordinate(millimetres: F64, field: Str) -> Coordinate {
+  (millimetres * 1000.0).round().to_int(-max_length, max_length)
+    else fail BadFixture { field, reason: "must be within 1,000,000 mm of the origin" }
+}
