@@ -18,6 +18,22 @@ pub fn Bounds.contains(self, point: Point) -> Bool {
   @left <= point.x <= @right and @bottom <= point.y <= @top
 }
 
+// A position for floating-point work. It's measured from the middle of the bounds, in units of
+// their diagonal, so the numbers are about the same size on any board.
+pub data Spot { x: F64, y: F64 }
+
+pub fn Spot.squared_distance(self, other: Spot) -> F64 {
+  (@x - other.x) * (@x - other.x) + (@y - other.y) * (@y - other.y)
+}
+
+pub fn Bounds.spot(self, point: Point) -> Spot {
+  diagonal = F64(@width()).hypot(F64(@height()))
+  Spot {
+    x: F64(2 * point.x - @left - @right) / (2.0 * diagonal),
+    y: F64(2 * point.y - @bottom - @top) / (2.0 * diagonal),
+  }
+}
+
 // A polygon whose edges don't cross. Its corners may go around in either direction.
 pub type Outline { pub readonly corners: List<Point>, pub readonly bounds: Bounds }
 

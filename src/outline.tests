@@ -36,3 +36,9 @@ test "an outline needs an area, and corners that are in order" {
   expect Outline(points([(0, 0), (0, 0), (2, 2), (5, 5)])) fails :no_area
   expect Outline(points([(0, 0), (9, 0), (0, 9), (9, 9)])) fails :crossing
 }
+
+test "a spot is measured from the middle, in diagonals" {
+  bounds = Bounds { left: 10, right: 50, bottom: -30, top: 0 }
+  expect bounds.spot(Point { x: 30, y: -15 }) == Spot { x: 0.0, y: 0.0 }
+  expect bounds.spot(Point { x: 50, y: -30 }) == Spot { x: 0.4, y: -0.3 }
+}
