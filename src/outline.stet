@@ -66,6 +66,37 @@ pub fn Outline.contains(self, point: Point) -> Bool {
   edges.any(edge => edge.contains(point)) or edges.count(edge => edge.is_right_of(point)) % 2 == 1
 }
 
+const survey_steps = 40  // Across the whole board.
+
+// Returns spots all over the board and along its edges, for measuring a surface. Even the thinnest
+// board gets many, because of those on the edges.
+pub fn Outline.survey(self) -> List<Spot> {
+  var spots = List<Spot>()
+  for edge in edges_of(@corners) {
+    from = @bounds.spot(edge.from)
+    to = @bounds.spot(edge.to)
+    steps = (from.squared_distance(to).sqrt() * F64(survey_steps)).ceil().to_int()
+      else panic("an edge is no longer than the diagonal")
+    for step in 0..steps {
+      share = F64(step) / F64(steps)
+      spots.push(Spot { x: from.x + (to.x - from.x) * share, y: from.y + (to.y - from.y) * share })
+    }
+  }
+
+  for row in 1..survey_steps {
+    for column in 1..survey_steps {
+      point = Point {
+        x: @bounds.left + @bounds.width() * column / survey_steps,
+        y: @bounds.bottom + @bounds.height() * row / survey_steps,
+      }
+
+      if @contains(point) { spots.push(@bounds.spot(point)) }
+    }
+  }
+
+  spots
+}
+
 data Edge { from: Point, to: Point }
 
 fn edges_of(corners: [Point]) -> List<Edge> {

@@ -42,3 +42,11 @@ test "a spot is measured from the middle, in diagonals" {
   expect bounds.spot(Point { x: 30, y: -15 }) == Spot { x: 0.0, y: 0.0 }
   expect bounds.spot(Point { x: 50, y: -30 }) == Spot { x: 0.4, y: -0.3 }
 }
+
+test "a survey has every corner, and stays out of a notch" {
+  board = l_shape()
+  spots = board.survey()
+  expect board.corners.all(corner => spots.has(board.bounds.spot(corner)))
+  expect spots.size > 1000
+  expect not spots.any(spot => spot.x > 0.0 and spot.y > 0.0)
+}

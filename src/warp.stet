@@ -1,0 +1,121 @@
+// Random warp. A board arrives bent by smooth noise, and the fixture then pulls it onto its
+// supports, bending it as little as it can.
+import math { tau }
+import random
+import extra/perlin
+import ./cholesky { Cholesky }
+import ./fixture { Allowance }
+import ./outline { Bounds, Outline, Point, Spot }
+import ./spline { Pins, Spline }
+
+// What every board in one fixture has in common, worked out once.
+pub type Plate {
+  bounds: Bounds,
+  pub readonly supports: List<Point>,
+  pub readonly survey: List<Spot>,
+  pins: Pins,
+}
+
+pub fn Plate.new(outline: Outline, supports: [Point]) -> Plate {
+  claim result.supports == supports
+
+  Plate {
+    bounds: outline.bounds,
+    supports: copy supports,
+    survey: outline.survey(),
+    pins: Pins(supports.map(support => outline.bounds.spot(support))),
+  }
+}
+
+// The warp of one board, once it's pinned.
+pub type Warp { bounds: Bounds, pub readonly supports: List<Point>, free: FreeShape, pull: Spline }
+
+// `amount` is the warp before the board is pinned, from its lowest point to its highest.
+pub fn Plate.random_warp(self, amount: Allowance, edit rng: random.Rng) -> Warp {
+  claim result.supports == @supports
+
+  free = FreeShape(random_waves(edit rng), @survey, amount)
+  Warp { bounds: @bounds, supports: @supports, free, pull: @pins.fit(spot => free.height(spot)) }
+}
+
+// In whole micrometres.
+pub fn Warp.at(self, point: Point) -> Int {
+  claim if @supports.has(point) { result == 0 }
+
+  // The spline only cancels the noise to within its rounding errors.
+  if @supports.has(point) { return 0 }
+  @unrounded(@bounds.spot(point)).round().to_int() else panic("warp is finite")
+}
+
+pub fn Warp.unrounded(self, spot: Spot) -> F64 { @free.height(spot) - @pull.height(spot) }
+
+// The noise's grid, in board diagonals. This gives about one hump or hollow on a board.
+const wave_spacing = 1.6
+const ripple_strength = 0.25
+
+// A patch of noise. It's shifted and turned at random, so the noise's grid favors no part of the
+// board.
+data Waves { noise: perlin.Noise, origin: Spot, cos: F64, sin: F64 }
+
+fn random_waves(edit rng: random.Rng) -> Waves {
+  noise = perlin.Noise {
+    grid_spacing: wave_spacing,
+    seed: rng.next(),
+    octaves: 2,
+    gain: ripple_strength,
+  }
+
+  origin = Spot { x: 1000.0 * rng.float(), y: 1000.0 * rng.float() }
+  angle = tau * rng.float()
+  Waves { noise, origin, cos: angle.cos(), sin: angle.sin() }
+}
+
+fn Waves.height(self, spot: Spot) -> F64 {
+  @noise.sample(
+    @origin.x + @cos * spot.x - @sin * spot.y,
+    @origin.y + @sin * spot.x + @cos * spot.y,
+  )
+}
+
+// A board as it arrives. The waves are levelled, since a slope isn't warp, and then scaled.
+data FreeShape { waves: Waves, level: Plane, scale: F64 }
+
+fn FreeShape.new(waves: Waves, survey: [Spot], amount: Allowance) -> FreeShape {
+  heights = survey.map(spot => waves.height(spot))
+  level = best_fit(survey, heights)
+  var lowest = F64.infinity(), highest = -F64.infinity()
+  for i, spot in survey {
+    levelled = heights[i] - level.height(spot)
+    lowest = min(lowest, levelled)
+    highest = max(highest, levelled)
+  }
+
+  FreeShape { waves, level, scale: F64(amount) / (highest - lowest) }
+}
+
+fn FreeShape.height(self, spot: Spot) -> F64 {
+  @scale * (@waves.height(spot) - @level.height(spot))
+}
+
+data Plane { middle: F64, x_slope: F64, y_slope: F64 }
+
+fn Plane.height(self, spot: Spot) -> F64 { @middle + @x_slope * spot.x + @y_slope * spot.y }
+
+// A slight preference for a level plane, which settles the slope across a very thin board.
+const level_bias = 1e-6
+
+// Fits a plane by least squares.
+fn best_fit(spots: [Spot], heights: [F64]) -> Plane {
+  var products = [[0.0; 3]; 3], moments = [0.0; 3]
+  for at, spot in spots {
+    terms = [1.0, spot.x, spot.y]
+    for i in 0..3 {
+      moments[i] += terms[i] * heights[at]
+      for j in 0..3 { products[i][j] += terms[i] * terms[j] }
+      products[i][i] += level_bias
+    }
+  }
+
+  fit = Cholesky(3, (i, j) => products[i][j]).solve(moments)
+  Plane { middle: fit[0], x_slope: fit[1], y_slope: fit[2] }
+}
