@@ -1,0 +1,86 @@
+// These tests run the real main on a simulated machine.
+import server/scenarios { CommandResult, run_command, write_file }
+import ./samples { fixture_json }
+
+// Every height is zero, so the strokes alone decide what happens.
+const flat_json = `
+  {
+    "outline_mm": [[0, 0], [50, 0], [50, 50], [0, 50]],
+    "supports_mm": [[5, 5], [45, 5], [25, 45]],
+    "stroke_um": {"low": 0, "high": 0},
+    "warp_um": 0,
+    "tilt_um": 0,
+    "probes": [
+      {"name": "exact", "at_mm": [10, 10]},
+      {"name": "tall", "at_mm": [20, 20], "stroke_um": {"low": 1, "high": 500}},
+      {"name": "short", "at_mm": [30, 30], "stroke_um": {"low": -500, "high": -20}}
+    ]
+  }
+  `
+
+fn with_tool(scene: fn()) {
+  files: List<(Str, [u8])> = [("flat.json", flat_json), ("warped.json", fixture_json)]
+  scenarios.run(main, autostart: false, files: files, scene)
+}
+
+fn run(arguments: Str) -> CommandResult { run_command(arguments) }
+
+test "each board's failures are listed, and then added up" with scenarios {
+  report = """
+    Board 1: 2 of 3 probes failed
+      tall bottomed out at 0 µm, 1 µm beyond its stroke
+      short lost at 0 µm, 20 µm beyond its stroke
+    Board 2: 2 of 3 probes failed
+      tall bottomed out at 0 µm, 1 µm beyond its stroke
+      short lost at 0 µm, 20 µm beyond its stroke
+
+    Boards: 2 (2 with failures)
+    Failures: 4 (2 bottomed out, 2 lost)
+
+    Probe  Bottomed out  Lost  Heights (µm)  Stroke (µm)
+    tall              2     0        0 to 0   +1 to +500
+    short             0     2        0 to 0  -500 to -20
+
+    """
+  with_tool(() => {
+    expect run("flat.json -n 2") == CommandResult { stdout: report }
+  })
+}
+
+test "a fixture that always works has no table" with scenarios {
+  report = """
+    Board 1: 0 of 3 probes failed
+
+    Boards: 1 (0 with failures)
+    Failures: 0 (0 bottomed out, 0 lost)
+
+    """
+  with_tool(() => {
+    write_file("good.json", flat_json.replace(`"low": 1`, `"low": 0`).replace("-20", "0"))
+    expect run("good.json -n 1") == CommandResult { stdout: report }
+  })
+}
+
+test "a seed repeats its boards, however many are made" with scenarios {
+  with_tool(() => {
+    few = run("warped.json -n 4 --seed 5").stdout
+    expect run("warped.json -n 4 --seed 5").stdout == few
+    expect run("warped.json -n 4 --seed 6").stdout != few
+    expect run("warped.json -n 6 --seed 5").stdout.starts_with(few.cut_text("\nBoards:").0)
+  })
+}
+
+fn refusal(message: Str) -> CommandResult {
+  CommandResult { exit_code: 2, stderr: "warpcheck: {message}\n" }
+}
+
+test "bad input exits with 2" with scenarios {
+  with_tool(() => {
+    write_file("off.json", flat_json.replace("[20, 20]", "[20, 51]"))
+    write_file("cut.json", flat_json[..20])
+    expect run("off.json") == refusal("probes[1].at_mm: is off the board")
+    expect run("cut.json") == refusal("the fixture: must be JSON, but ends too soon")
+    expect run("none.json") == refusal(`"none.json": no such file or folder`)
+    expect run("flat.json -n 0") == refusal("--boards must be at least 1 (see --help)")
+  })
+}

@@ -1,0 +1,59 @@
+// The text that a run prints.
+import unicode
+import ./board { Board, Reading }
+import ./contact { Stroke }
+import ./summary { Summary, Tally }
+
+pub fn board_lines(board: Board) -> Text {
+  var lines = "{headline(board)}\n"
+  for reading in board.failures() { lines.add("  {describe(reading)}\n") }
+  lines
+}
+
+pub fn headline(board: Board) -> Text {
+  failures = board.failures().size
+  "Board {board.number}: {failures} of {board.readings.size.with_noun("probe", "probes")} failed"
+}
+
+pub fn describe(reading: Reading) -> Text {
+  found = "{reading.probe.name} {reading.contact.words} at {signed(reading.height)} µm"
+  if reading.contact is :touching { return found }
+  "{found}, {reading.overrun()} µm beyond its stroke"
+}
+
+pub fn summary_lines(summary: Summary) -> Text {
+  bottomed_out = summary.tallies.sum(tally => tally.bottomed_out)
+  lost = summary.tallies.sum(tally => tally.lost)
+  """
+
+    Boards: {summary.boards} ({summary.failed_boards} with failures)
+    Failures: {summary.failures} ({bottomed_out} bottomed out, {lost} lost)
+    {worst_probes(summary.tallies)}
+    """
+}
+
+// A table of the probes that ever failed, worst first. Their heights show the stroke that they
+// need.
+fn worst_probes(tallies: [Tally]) -> Text {
+  failed = tallies.filter(tally => tally.failures() > 0).sorted_by(tally => -tally.failures())
+  if failed.is_empty() { return "" }
+
+  var rows: List<List<Text>> = [["Probe", "Bottomed out", "Lost", "Heights (µm)", "Stroke (µm)"]]
+  for tally in failed {
+    rows.push([
+      tally.probe.name,
+      "{tally.bottomed_out}",
+      "{tally.lost}",
+      "{signed(tally.lowest)} to {signed(tally.highest)}",
+      stroke_ends(tally.probe.stroke),
+    ])
+  }
+
+  "\n{unicode.format_table(rows, [:left, :right, :right, :right, :right])}"
+}
+
+pub fn stroke_ends(stroke: Stroke) -> Text { "{signed(stroke.low)} to {signed(stroke.high)}" }
+
+pub fn signed(height: Int) -> Text {
+  if height > 0 { "+{height}" } else { "{height}" }
+}
