@@ -3,27 +3,32 @@ import io
 import system
 import ./board { Batch }
 import ./fixture
+import ./picture
 import ./report
 import ./summary { Summary }
 
 // Bends and tilts synthetic boards in a test fixture, and reports the probes that fail.
 data Options {
   fixture: cli.File,         // a JSON file that describes the board and the fixture
+  out: cli.File,             // the folder for the pictures
   boards: BoardCount = 100,  // how many boards to make
   seed: u64 = 1,             // another seed gives other boards
 }
 
 Options is cli.Cli {
-  fixture as "FIXTURE", boards as "-n --boards N", seed as "--seed N"
+  fixture as "FIXTURE", out as "-o --out FOLDER", boards as "-n --boards N", seed as "--seed N"
 }
 
 type BoardCount = Int where it >= 1
 
-fn check_boards(batch: Batch, count: BoardCount) {
+fn check_boards(batch: Batch, count: BoardCount, folder: Path) {
+  io.make_folders(folder)
   io.with_stdout(print => {
     var summary = Summary()
     for number in 1..=count {
       board = batch.board(number)
+      svg = picture.draw(board, batch.fixture, batch.seed).xml()
+      io.save("{folder}/board-{number.zero_pad(4)}.svg", svg, durable: false)
       summary.add(board)
       print(report.board_lines(board))
     }
@@ -44,6 +49,9 @@ fn main() -> u8 {
     return complain(2, "{place}: {e.reason}")
   }
 
-  check_boards(Batch(parsed, options.seed), options.boards) catch e { return complain(3, "{e}") }
+  check_boards(Batch(parsed, options.seed), options.boards, options.out.path()) catch e {
+    return complain(3, "{e}")
+  }
+
   0
 }

@@ -1,5 +1,5 @@
 // These tests run the real main on a simulated machine.
-import server/scenarios { CommandResult, run_command, write_file }
+import server/scenarios { CommandResult, read_file, run_command, write_file }
 import ./samples { fixture_json }
 
 // Every height is zero, so the strokes alone decide what happens.
@@ -23,7 +23,7 @@ fn with_tool(scene: fn()) {
   scenarios.run(main, autostart: false, files: files, scene)
 }
 
-fn run(arguments: Str) -> CommandResult { run_command(arguments) }
+fn run(arguments: Str) -> CommandResult { run_command("{arguments} --out pictures") }
 
 test "each board's failures are listed, and then added up" with scenarios {
   report = """
@@ -82,5 +82,38 @@ test "bad input exits with 2" with scenarios {
     expect run("cut.json") == refusal("the fixture: must be JSON, but ends too soon")
     expect run("none.json") == refusal(`"none.json": no such file or folder`)
     expect run("flat.json -n 0") == refusal("--boards must be at least 1 (see --help)")
+  })
+}
+
+fn picture_of(number: Int) -> Text {
+  read_file("pictures/board-{number.zero_pad(4)}.svg") else panic("board {number} has no picture")
+}
+
+// Returns the title of each mark in a picture.
+fn marked(svg: Str) -> List<Text> {
+  svg.lines().filter(line => line.contains(`class="mark"`)).map(line => {
+    rest = line.cut_text("<title>").1 else panic("a mark has a title")
+    "{rest.cut_text("</title>").0}"
+  })
+}
+
+test "the pictures mark just the failures that are listed and counted" (seed: u16) with scenarios {
+  with_tool(() => {
+    report = run("warped.json -n 3 --seed {seed}").stdout
+    marks = marked(picture_of(1)) + marked(picture_of(2)) + marked(picture_of(3))
+    bottomed_out = marks.count(title => title.contains("bottomed out"))
+    lost = marks.count(title => title.contains("lost"))
+    expect report.lines().filter(line => line.starts_with("  ")).map(line => "{line.trim()}")
+      == marks
+    expect report.contains("Failures: {marks.size} ({bottomed_out} bottomed out, {lost} lost)")
+  })
+}
+
+test "a picture that can't be saved exits with 3, and has no summary" with scenarios {
+  with_tool(() => {
+    write_file("pictures", "a file, and not a folder")
+    result = run("flat.json")
+    expect (result.exit_code, result.stdout) == (3, "")
+    expect result.stderr.starts_with(`warpcheck: "pictures": `)
   })
 }

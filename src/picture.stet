@@ -1,0 +1,87 @@
+// Draws one board as SVG, seen from above.
+import markup
+import ./board { Board, Reading }
+import ./contact { Contact }
+import ./fixture { Fixture }
+import ./report
+import ./view { Pixel, View, closed_path, page_height, page_width }
+
+const style: Html = embed "picture_style.svg"
+
+pub fn draw(board: Board, fixture: Fixture, seed: u64) -> Html {
+  view = View(fixture.outline.bounds)
+  edge = closed_path(fixture.outline.corners.map(corner => view.pixel(corner)))
+  supports = fixture.supports.map(support => support_symbol(view.pixel(support)))
+  touching = board.readings
+    .filter(reading => reading.contact is :touching)
+    .map(reading => probe("probe", reading, view))
+
+  """
+    <svg xmlns="http://www.w3.org/2000/svg" viewBox="0 0 {page_width} {page_height}" width="{page_width}" height="{page_height}">
+    <title>{report.headline(board)}</title>
+    {style}
+    <rect width="100%" height="100%" fill="#fff"/>
+    <text class="headline" x="40" y="48">{report.headline(board)}</text>
+    <text class="note" x="40" y="74">{conditions(board, fixture, seed)}</text>
+    <path class="edge" d="{edge}"/>
+    {supports}
+    {touching}
+    {marks(board, view)}
+    {key()}
+    </svg>
+
+    """
+}
+
+fn conditions(board: Board, fixture: Fixture, seed: u64) -> Text {
+  bounds = fixture.outline.bounds
+  [
+    "{F64(bounds.width()) / 1000.0} × {F64(bounds.height()) / 1000.0} mm, from above",
+    "warp {fixture.warp} µm before pinning",
+    "tilt {board.tilt.size()} µm",
+    "stroke {report.stroke_ends(fixture.stroke)} µm",
+    "seed {seed}",
+  ].join(" · ")
+}
+
+fn marks(board: Board, view: View) -> List<Html> {
+  // Each failure has one mark, and nothing else has any.
+  claim result.size == board.failures().size
+
+  board.failures().map(reading => probe("mark", reading, view))
+}
+
+// A viewer shows the title when the pointer is over the probe.
+fn probe(role: Str, reading: Reading, view: View) -> Html {
+  """
+    <g class="{role}" transform="translate({view.pixel(reading.probe.at).pair()})"><title>{report.describe(reading)}</title>{symbol(reading.contact)}</g>
+
+    """
+}
+
+// The shapes differ as well as the colors, so that they can be told apart in gray.
+fn symbol(contact: Contact) -> Html {
+  match contact {
+    :touching => `<circle class="touching" r="3"/>`
+    :bottomed_out => `<path class="bottomed-out" d="M-9,-5.5 9,-5.5 0,10Z"/>`
+    :lost => `<path class="lost" d="M-9,5.5 9,5.5 0,-10Z"/>`
+  }
+}
+
+fn support_symbol(at: Pixel) -> Html {
+  """
+    <g class="support" transform="translate({at.pair()})"><circle r="8"/><path d="M-8,0H8M0,-8V8"/></g>
+
+    """
+}
+
+fn key() -> Html {
+  """
+    <g class="key" transform="translate(48,712)">
+    <g>{symbol(:bottomed_out)}<text x="16" y="5">bottomed out</text></g>
+    <g transform="translate(140,0)">{symbol(:lost)}<text x="16" y="5">lost</text></g>
+    <g transform="translate(216,0)">{symbol(:touching)}<text x="12" y="5">touching</text></g>
+    {support_symbol(Pixel { x: 326.0, y: 0.0 })}<text x="342" y="5">support</text>
+    </g>
+    """
+}

@@ -1,0 +1,17 @@
+import ./board { Batch }
+import ./fixture { parse }
+import ./samples { fixture_json }
+
+test "a probe is drawn at its place, with the symbol for its contact" {
+  fixture = parse(fixture_json)
+  view = View(fixture.outline.bounds)
+  low = probe("mark", Reading(fixture.probes[0], -201), view).xml()
+  expect low.contains("translate(66.9,636.9)") and low.contains(`class="bottomed-out"`)
+  expect probe("mark", Reading(fixture.probes[0], 301), view).xml().contains(`class="lost"`)
+}
+
+test "a probe's name can't add markup" {
+  fixture = parse(fixture_json.replace("TP1", "<b>&"))
+  svg = draw(Batch(fixture, 1).board(1), fixture, 1).xml()
+  expect svg.contains("&lt;b&gt;&amp; touching") and not svg.contains("<b>")
+}

@@ -1,0 +1,11 @@
+<style>
+text { font: 14px sans-serif; fill: #22272e }
+.headline { font-size: 24px; font-weight: bold }
+.note { fill: #57606a }
+.edge { fill: none; stroke: #22272e; stroke-width: 2; stroke-linejoin: round }
+.support { fill: #fff; stroke: #22272e; stroke-width: 1.5 }
+.touching { fill: #22272e; stroke: #fff }
+.bottomed-out { fill: #c4161c }
+.lost { fill: #1146c4 }
+.bottomed-out, .lost { stroke: #fff; stroke-width: 1.5; stroke-linejoin: round }
+</style>
