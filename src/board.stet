@@ -2,6 +2,7 @@
 import random
 import ./contact { Contact, classify }
 import ./fixture { Fixture, Probe }
+import ./outline { Spot }
 import ./tilt { Tilt, random_tilt }
 import ./warp { Plate, Warp }
 
@@ -74,4 +75,20 @@ pub fn Batch.board(self, number: Int) -> Board {
   })
 
   Board { number, warp, tilt, readings }
+}
+
+// The height anywhere, for drawing. It can differ from a reading by that reading's rounding.
+pub fn Batch.unrounded_height(self, board: Board, spot: Spot) -> F64 {
+  board.warp.unrounded(spot) + board.tilt.unrounded(@fixture.outline.bounds, spot)
+}
+
+// Returns the lowest and the highest height on a board, as found by a survey and by its probes.
+pub fn Batch.height_range(self, board: Board) -> (Int, Int) {
+  surveyed = @plate.survey.map(spot => {
+    @unrounded_height(board, spot).round().to_int() else panic("heights are finite")
+  })
+
+  heights = surveyed + board.readings.map(reading => reading.height)
+  (some(lowest), some(highest)) = (heights.min(), heights.max()) else panic("a survey has spots")
+  (lowest, highest)
 }

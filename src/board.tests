@@ -30,3 +30,14 @@ test "a probe's own stroke is the one that counts" {
   expect Reading(probes[2], 150).overrun() == 50
   expect Reading(probes[2], -130).overrun() == 30
 }
+
+test "the surface that's drawn is the one that the probes read" (seed: u64) {
+  batch = Batch(parse(fixture_json), seed)
+  board = batch.board(1)
+  (lowest, highest) = batch.height_range(board)
+  for reading in board.readings {
+    spot = batch.fixture.outline.bounds.spot(reading.probe.at)
+    expect batch.unrounded_height(board, spot).is_near(F64(reading.height), 1.5)
+    expect lowest <= reading.height <= highest
+  }
+}

@@ -27,7 +27,7 @@ fn check_boards(batch: Batch, count: BoardCount, folder: Path) {
     var summary = Summary()
     for number in 1..=count {
       board = batch.board(number)
-      svg = picture.draw(board, batch.fixture, batch.seed).xml()
+      svg = picture.draw(batch, board).xml()
       io.save("{folder}/board-{number.zero_pad(4)}.svg", svg, durable: false)
       summary.add(board)
       print(report.board_lines(board))

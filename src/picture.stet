@@ -1,16 +1,21 @@
 // Draws one board as SVG, seen from above.
 import markup
-import ./board { Board, Reading }
+import ./bands { split_into_bands }
+import ./board { Batch, Board, Reading }
 import ./contact { Contact }
 import ./fixture { Fixture }
+import ./relief
 import ./report
 import ./view { Pixel, View, closed_path, page_height, page_width }
 
 const style: Html = embed "picture_style.svg"
 
-pub fn draw(board: Board, fixture: Fixture, seed: u64) -> Html {
+pub fn draw(batch: Batch, board: Board) -> Html {
+  fixture = batch.fixture
   view = View(fixture.outline.bounds)
   edge = closed_path(fixture.outline.corners.map(corner => view.pixel(corner)))
+  (lowest, highest) = batch.height_range(board)
+  bands = split_into_bands(lowest, highest, fixture.stroke)
   supports = fixture.supports.map(support => support_symbol(view.pixel(support)))
   touching = board.readings
     .filter(reading => reading.contact is :touching)
@@ -22,7 +27,10 @@ pub fn draw(board: Board, fixture: Fixture, seed: u64) -> Html {
     {style}
     <rect width="100%" height="100%" fill="#fff"/>
     <text class="headline" x="40" y="48">{report.headline(board)}</text>
-    <text class="note" x="40" y="74">{conditions(board, fixture, seed)}</text>
+    <text class="note" x="40" y="74">{conditions(board, fixture, batch.seed)}</text>
+    <clipPath id="board"><path d="{edge}" clip-rule="evenodd"/></clipPath>
+    <g clip-path="url(#board)">{relief.contour_map(batch, board, bands, view)}</g>
+    {relief.scale(bands)}
     <path class="edge" d="{edge}"/>
     {supports}
     {touching}

@@ -12,6 +12,7 @@ test "a probe is drawn at its place, with the symbol for its contact" {
 
 test "a probe's name can't add markup" {
   fixture = parse(fixture_json.replace("TP1", "<b>&"))
-  svg = draw(Batch(fixture, 1).board(1), fixture, 1).xml()
+  batch = Batch(fixture, 1)
+  svg = draw(batch, batch.board(1)).xml()
   expect svg.contains("&lt;b&gt;&amp; touching") and not svg.contains("<b>")
 }

@@ -32,6 +32,13 @@ pub fn View.pixel(self, point: Point) -> Pixel {
   }
 }
 
+pub fn View.spot(self, pixel: Pixel) -> Spot {
+  Spot {
+    x: (pixel.x - area_middle.x) / @pixels_per_diagonal,
+    y: (area_middle.y - pixel.y) / @pixels_per_diagonal,
+  }
+}
+
 test "a board fills the area without being stretched, and y is flipped" {
   wide = View(Bounds { left: 0, right: 8600, bottom: 0, top: 1000 })
   expect wide.pixel(Point { x: 0, y: 0 }).pair() == "40,445"
