@@ -7,8 +7,9 @@
   failure rates are those of boards that are as warped as you said.
 - **Do the supports tilt too?** Yes. Warp is zero at a support, but the height there is the tilt.
 - **Is there one stroke, or one for each probe?** The fixture has one, and a probe may have its own.
-- **How wavy is a real board?** The spec doesn't say. These have about one hump or hollow across the
-  board, with a weaker ripple half that size. A local buckle between close supports isn't modelled.
+- **How wavy is a real board?** The spec doesn't say. These mostly bow and twist, with a weak
+  ripple about as long as the board. A local buckle between close supports isn't modelled.
+  Failure rates depend on this choice, and it hasn't been compared with measured boards.
 
 ## Rules that must always hold
 1. Each probe on each board is exactly one of touching, bottomed out or lost.

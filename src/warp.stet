@@ -49,9 +49,10 @@ pub fn Warp.at(self, point: Point) -> Int {
 
 pub fn Warp.unrounded(self, spot: Spot) -> F64 { @free.height(spot) - @pull.height(spot) }
 
-// The noise's grid, in board diagonals. This gives about one hump or hollow on a board.
-const wave_spacing = 1.6
-const ripple_strength = 0.25
+// The noise's grid, in board diagonals. Real boards mostly bow and twist, and a patch that's
+// smaller than one wave does too.
+const wave_spacing = 2.2
+const ripple_strength = 0.1
 
 // A patch of noise. It's shifted and turned at random, so the noise's grid favors no part of the
 // board.
