@@ -4,6 +4,7 @@ import ./bands { split_into_bands }
 import ./board { Batch, Board, Reading }
 import ./contact { Contact }
 import ./fixture { Fixture }
+import ./labels { Mark, place_labels }
 import ./relief
 import ./report
 import ./view { Pixel, View, closed_path, page_height, page_width }
@@ -35,6 +36,7 @@ pub fn draw(batch: Batch, board: Board) -> Html {
     {supports}
     {touching}
     {marks(board, view)}
+    {names(board, view)}
     {key()}
     </svg>
 
@@ -57,6 +59,22 @@ fn marks(board: Board, view: View) -> List<Html> {
   claim result.size == board.failures().size
 
   board.failures().map(reading => probe("mark", reading, view))
+}
+
+// Where the marks are crowded, the worst failures are named first.
+fn names(board: Board, view: View) -> List<Html> {
+  worst_first = board.failures()
+    .sorted_by(reading => -reading.overrun())
+    .map(reading => Mark { name: reading.probe.name, at: view.pixel(reading.probe.at) })
+  var texts = List<Html>()
+  for label in place_labels(worst_first) {
+    texts.push("""
+      <text class="name" transform="translate({label.middle.pair()})" y="4">{label.name}</text>
+
+      """)
+  }
+
+  texts
 }
 
 // A viewer shows the title when the pointer is over the probe.

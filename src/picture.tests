@@ -16,3 +16,12 @@ test "a probe's name can't add markup" {
   svg = draw(batch, batch.board(1)).xml()
   expect svg.contains("&lt;b&gt;&amp; touching") and not svg.contains("<b>")
 }
+
+test "only the failures are named" {
+  source = fixture_json
+    .replace(`"low": -100, "high": 100`, `"low": 5000, "high": 6000`)
+    .replace(`"low": -200, "high": 300`, `"low": -5000, "high": 5000`)
+  batch = Batch(parse(source), 1)
+  svg = draw(batch, batch.board(1)).xml()
+  expect svg.count(`class="name"`) == 1 and svg.contains(">GND</text>")
+}

@@ -2,6 +2,8 @@
 text { font: 14px sans-serif; fill: #22272e }
 .headline { font-size: 24px; font-weight: bold }
 .note { fill: #57606a }
+.name { font-size: 12px; font-weight: bold; text-anchor: middle }
+.name { stroke: #fff; stroke-opacity: 0.8; stroke-width: 3; stroke-linejoin: round; paint-order: stroke }
 .edge { fill: none; stroke: #22272e; stroke-width: 2; stroke-linejoin: round }
 .contour { stroke: #22272e; stroke-opacity: 0.35; stroke-width: 0.8 }
 .stroke-low { stroke: #c4161c; stroke-width: 2 }
