@@ -3,6 +3,7 @@ import io
 import system
 import ./board { Batch }
 import ./fixture
+import ./gallery
 import ./picture
 import ./report
 import ./summary { Summary }
@@ -10,7 +11,7 @@ import ./summary { Summary }
 // Bends and tilts synthetic boards in a test fixture, and reports the probes that fail.
 data Options {
   fixture: cli.File,         // a JSON file that describes the board and the fixture
-  out: cli.File,             // the folder for the pictures
+  out: cli.File,             // the folder for the pictures, which replace any earlier run's
   boards: BoardCount = 100,  // how many boards to make
   seed: u64 = 1,             // another seed gives other boards
 }
@@ -22,13 +23,12 @@ Options is cli.Cli {
 type BoardCount = Int where it >= 1
 
 fn check_boards(batch: Batch, count: BoardCount, folder: Path) {
-  io.make_folders(folder)
+  gallery.prepare(folder)
   io.with_stdout(print => {
     var summary = Summary()
     for number in 1..=count {
       board = batch.board(number)
-      svg = picture.draw(batch, board).xml()
-      io.save("{folder}/board-{number.zero_pad(4)}.svg", svg, durable: false)
+      gallery.save(folder, number, picture.draw(batch, board).xml())
       summary.add(board)
       print(report.board_lines(board))
     }

@@ -117,3 +117,23 @@ test "a picture that can't be saved exits with 3, and has no summary" with scena
     expect result.stderr.starts_with(`warpcheck: "pictures": `)
   })
 }
+
+test "a shorter run removes the last one's extra pictures, and nothing else" with scenarios {
+  with_tool(() => {
+    expect run("flat.json -n 3").exit_code == 0
+    write_file("pictures/board-3.svg", "mine")
+    expect run("flat.json -n 2").exit_code == 0
+    expect marked(picture_of(2)).size == 2
+    expect read_file("pictures/board-0003.svg") is none
+    expect read_file("pictures/board-3.svg") == "mine"
+  })
+}
+
+test "a bad fixture leaves the last run's pictures alone" with scenarios {
+  with_tool(() => {
+    expect run("flat.json -n 1").exit_code == 0
+    write_file("bad.json", "[]")
+    expect run("bad.json").exit_code == 2
+    expect marked(picture_of(1)).size == 2
+  })
+}
