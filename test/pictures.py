@@ -1,0 +1,101 @@
+#!/usr/bin/env python3
+"""Runs the built program, $PROGRAM, and checks its SVG files against its report."""
+import json
+import math
+import os
+import re
+import subprocess
+from pathlib import Path
+from xml.etree import ElementTree
+
+SVG = "{http://www.w3.org/2000/svg}"
+
+
+def run(fixture, boards):
+    """Checks that the marks match the summary, and returns the pictures and the failure count."""
+    Path("fixture.json").write_text(json.dumps(fixture))
+    command = [os.environ["PROGRAM"], "fixture.json", "--out", "out", "-n", str(boards)]
+    report = subprocess.run(command, check=True, stdout=subprocess.PIPE, encoding="utf-8").stdout
+    pictures = [ElementTree.parse(path) for path in Path("out").iterdir()]
+    assert len(pictures) == boards
+
+    def count(path):
+        return sum(len(picture.findall(path)) for picture in pictures)
+
+    marks = f"{SVG}g[@class='mark']"
+    bottomed_out = count(f"{marks}/{SVG}path[@class='bottomed-out']")
+    lost = count(f"{marks}/{SVG}path[@class='lost']")
+    assert f"\nFailures: {count(marks)} ({bottomed_out} bottomed out, {lost} lost)\n" in report
+    assert count(marks) + count(f"{SVG}g[@class='probe']") == boards * len(fixture["probes"])
+    return pictures, count(marks)
+
+
+def pairs(text):
+    return [(float(x), float(y)) for x, y in re.findall(r"(-?[\d.]+),(-?[\d.]+)", text)]
+
+
+def is_filled(path, x, y):
+    crossings = 0
+    for loop in map(pairs, path.split("Z")):
+        for (x1, y1), (x2, y2) in zip(loop, loop[1:] + loop[:1]):
+            if (y1 <= y) != (y2 <= y) and x1 + (y - y1) / (y2 - y1) * (x2 - x1) > x:
+                crossings += 1
+    return crossings % 2 == 1
+
+
+def check_contours(picture, stroke):
+    """Each probe is drawn on the side of the stroke's contours that its height says."""
+    checked = 0
+    for end in ("low", "high"):
+        contour = picture.find(f"{SVG}g[@clip-path]/{SVG}path[@class='stroke-{end}']")
+        if contour is None:
+            continue
+        for probe in picture.findall(f"{SVG}g[{SVG}title]"):
+            height = int(re.search(r" at ([-+]?\d+) ", probe.find(f"{SVG}title").text)[1])
+            [(x, y)] = pairs(probe.get("transform"))
+            # Heights and pixels are rounded, so a probe right on the line may fall either way.
+            if abs(height - stroke[end]) > 3:
+                assert is_filled(contour.get("d"), x, y) == (height > stroke[end]), (end, height)
+                checked += 1
+    return checked
+
+
+def lattice(columns, rows, width, height):
+    return [
+        [width * (column + 0.5) / columns, height * (row + 0.5) / rows]
+        for column in range(columns)
+        for row in range(rows)
+    ]
+
+
+def fixture(outline, supports, probes, low, high, warp, tilt):
+    return {
+        "outline_mm": outline,
+        "supports_mm": supports,
+        "probes": [{"name": f"<P&{i}>", "at_mm": at} for i, at in enumerate(probes)],
+        "stroke_um": {"low": low, "high": high},
+        "warp_um": warp,
+        "tilt_um": tilt,
+    }
+
+
+# An ordinary board.
+outline = [[0, 0], [160, 0], [160, 100], [0, 100]]
+ordinary = fixture(outline, lattice(2, 2, 160, 100), lattice(9, 7, 160, 100), -150, 200, 750, 100)
+pictures, failures = run(ordinary, 40)
+assert failures > 100
+assert sum(check_contours(picture, ordinary["stroke_um"]) for picture in pictures) > 1000
+
+# A large round panel, where most probes fail.
+angles = [math.tau * i / 1000 for i in range(1000)]
+outline = [[250 + 360 * math.cos(angle), 250 + 360 * math.sin(angle)] for angle in angles]
+panel = fixture(outline, lattice(30, 30, 500, 500), lattice(100, 100, 500, 500), 0, 1, 3000, 500)
+assert run(panel, 2)[1] > 15_000
+
+# The ends of every range.
+far, most = 1_000_000, 1_000_000_000
+outline = [[-far, -far], [far, -far], [far, far], [-far, far]]
+run(fixture(outline, [[0, 0], [0.001, 0], [0, 0.001]], outline, -most, most, most, most), 5)
+for outline in ([[0, 0], [0.001, 0], [0, 0.001]], [[-far, 0], [far, 0], [far, 0.001]]):
+    run(fixture(outline, outline[:1], outline, 0, 0, most, most), 5)
+    run(fixture(outline, [], [], 0, 0, 0, 0), 1)
