@@ -37,6 +37,11 @@ pub type Board {
 }
 
 pub fn Board.failures(self) -> List<Reading> {
+  // The summary and the marks both come from this, so it's held to the heights themselves.
+  claim result == @readings.filter(reading => {
+    reading.height < reading.probe.stroke.low or reading.height > reading.probe.stroke.high
+  })
+
   @readings.filter(reading => reading.contact is not :touching)
 }
 
