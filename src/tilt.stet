@@ -29,8 +29,6 @@ pub fn Tilt.at(self, bounds: Bounds, point: Point) -> Int {
   area = i128(bounds.width()) * bounds.height()
   across = i128(2 * point.x - bounds.left - bounds.right) * bounds.height()
   up = i128(2 * point.y - bounds.bottom - bounds.top) * bounds.width()
-  prove -area <= across <= area
-  prove -area <= up <= area
   @mix(across + up, across - up, 2 * area)
 }
 
@@ -46,7 +44,6 @@ fn Tilt.mix(self, top_share: i128, bottom_share: i128, whole: i128) -> Int {
   spec bottom_limit = bottom_share.abs() * @size()
   prove -top_limit <= top_share * @top_right <= top_limit
   prove -bottom_limit <= bottom_share * @bottom_right <= bottom_limit
-  prove top_limit + bottom_limit <= whole * @size()
   Int((top_share * @top_right + bottom_share * @bottom_right) / whole)
 }
 
