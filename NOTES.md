@@ -18,3 +18,19 @@
 4. No board is tilted by more than the fixture's tolerance.
 5. The summary counts as many failures as there are marks in the pictures.
 6. The same fixture and seed give the same boards, so I can run a result again.
+
+## Other rules
+- Positions are rounded to the nearest micrometre. No length may be over a kilometre either way.
+- A probe or a support must be on the board, and its edge counts. An outline needs an area, and its
+  edges can't cross.
+- Any number of supports will do, even none, or several in one place or in a line.
+- Each probe needs its own name, on one line. A field that the file shouldn't have is refused.
+- A board's shape and tilt don't depend on how many boards are made, or on the supports and probes,
+  so two layouts with one seed are tried on the same boards.
+- `warp_um` is measured from the best-fitting plane, at about 40 steps across the board.
+- Every tilt within the tolerance is equally likely.
+- The summary's table has only the probes that failed, with the most failures first.
+- A picture's colors and heavy contours follow the fixture's stroke. A probe with its own stroke is
+  marked by its own, so its mark may disagree with the color behind it.
+- Where marks are crowded, only those with room get a name, worst first. Hovering names any probe.
+- A run that stops early leaves the pictures that it had drawn, and prints no summary.

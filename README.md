@@ -1,3 +1,65 @@
 # warpcheck
 
-Finds the spring probes of a bed-of-nails fixture that will fail on warped boards.
+Finds the spring probes of a bed-of-nails fixture that will fail on warped boards. It bends many
+synthetic boards, pins them at the supports and tilts them. For each board it lists the probes that
+bottom out or lose contact, and draws an SVG with those marked over the height contours.
+
+    stet build
+    tmp/main examples/controller.json --out out/boards -n 2
+
+That saves board-0001.svg and board-0002.svg in out/boards, and prints:
+
+    Board 1: 0 of 43 probes failed
+    Board 2: 5 of 43 probes failed
+      TP11 bottomed out at -371 µm, 21 µm beyond its stroke
+      ...
+
+    Boards: 2 (1 with failures)
+    Failures: 5 (5 bottomed out, 0 lost)
+
+    Probe  Bottomed out  Lost  Heights (µm)   Stroke (µm)
+    TP11              1     0   -371 to +99  -350 to +400
+    ...
+
+`-n` is 100 by default, and `--seed N` gives other boards. **An earlier run's board-NNNN.svg files
+in the folder are removed first.** The exit code is 0 whether or not probes fail, 2 for bad input,
+and 3 if a picture can't be saved.
+
+## The fixture file
+
+    {
+      "outline_mm": [[0, 0], [160, 0], [160, 100], [0, 100]],
+      "supports_mm": [[5, 5], [155, 5], [155, 95], [5, 95]],
+      "stroke_um": {"low": -350, "high": 400},
+      "warp_um": 750,
+      "tilt_um": 100,
+      "probes": [
+        {"name": "TP1", "at_mm": [80, 50]},
+        {"name": "VBAT", "at_mm": [20, 12.5], "stroke_um": {"low": -500, "high": 600}}
+      ]
+    }
+
+- `outline_mm` has the board's corners in order, seen from above with y going up.
+- `stroke_um` has the lowest and the highest board height at which a probe works. Heights are whole
+  micrometres above a flat, level board, and the probes press from below. So a probe is bottomed out
+  below `low`, and lost above `high`. A probe may have its own stroke.
+- `warp_um` is how far from flat a board is as it arrives, from its lowest point to its highest. The
+  supports then pull it to zero where they hold it, and it bends between them as a thin plate does.
+- `tilt_um` is the most that tilt may raise or lower a corner of the rectangle around the board.
+
+The model leaves out gravity, the probes' own force, and the stiffness of the parts on the board.
+
+## What's proved, and what's tested
+
+Proved:
+- Each probe on each board gets exactly one class, from its height and its stroke alone, and a
+  height at either end is touching. That height is the warp plus the tilt at the probe.
+- Warp is exactly zero at every support. The code returns zero there outright, and it's only tested
+  that the surface around a support comes down to meet it.
+- Tilt never moves a point of the board by more than the tolerance.
+- A board's list of marks, and what it adds to the summary's failure count, both equal the number of
+  its probes that are outside their strokes. Writing those into the SVG and the report is only
+  tested, by counting the marks in the saved files.
+
+Only tested: the size and smoothness of the warp, the contours and labels, reading the fixture, the
+counts for each class and each probe, which files are removed, and that a seed repeats its boards.
