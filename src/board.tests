@@ -1,8 +1,10 @@
 import ./fixture { parse }
-import ./samples { fixture_json }
+import ./samples { Layout, fixture_json }
+
+fn Board.heights(self) -> List<Int> { @readings.map(reading => reading.height) }
 
 fn heights(source: Str, seed: u64, number: Int) -> List<Int> {
-  Batch(parse(source), seed).board(number).readings.map(reading => reading.height)
+  Batch(parse(source), seed).board(number).heights()
 }
 
 test "a board follows from its seed and its number" {
@@ -39,5 +41,27 @@ test "the surface that's drawn is the one that the probes read" (seed: u64) {
     spot = batch.fixture.outline.bounds.spot(reading.probe.at)
     expect batch.unrounded_height(board, spot).is_near(F64(reading.height), 1.5)
     expect lowest <= reading.height <= highest
+  }
+}
+
+test "a board that nothing holds has all of the fixture's warp" (seed: u64) {
+  (width, height) = each((160.0, 100.0), (300.0, 20.0), (5.0, 300.0))
+  warp = each(750, 40_000)
+  batch = Batch(Layout { width, height, warp }.with_probe_grid(40).fixture(), seed)
+  heights = batch.board(1).heights().sorted()
+
+  // A peak on an edge may fall between the spots where the warp was measured.
+  expect (heights[heights.size - 1] - heights[0] - warp).abs() <= 1 + warp / 200
+}
+
+test "a fixture's boards have each tilt within its tolerance about equally often" {
+  corners = [(160.0, 100.0), (160.0, 0.0)]
+  batch = Batch(Layout { probes: corners, warp: 0, tilt: 2 }.fixture(), 1)
+  var counts = Map<List<Int>, Int>()
+  for number in 1..=2500 { counts.increment(batch.board(number).heights()) }
+
+  // Each count is 100 on average, with a standard deviation of 10.
+  for top in -2..=2 {
+    for bottom in -2..=2 { expect 65 <= (counts.get([top, bottom]) else 0) <= 135 }
   }
 }

@@ -1,4 +1,5 @@
 // Shapes and fixtures that several modules' tests share.
+import ./fixture { Fixture, parse }
 import ./outline { Outline, Point }
 
 // Makes points from whole millimetres.
@@ -28,3 +29,38 @@ pub const fixture_json = `
     ]
   }
   `
+
+// A fixture for a rectangular board. Positions are in millimetres, and heights in micrometres.
+pub data Layout {
+  width: F64 = 160.0,
+  height: F64 = 100.0,
+  supports: List<(F64, F64)> = [],
+  probes: List<(F64, F64)> = [],
+  warp: Int = 1000,
+  tilt: Int = 0,
+}
+
+pub fn Layout.fixture(self) -> Fixture {
+  supports = @supports.map(((x, y)) => "[{x}, {y}]")
+  probes = @probes.map(((x, y)) => "\{\"name\": \"{x} {y}\", \"at_mm\": [{x}, {y}]}")
+  parse("""
+    \{
+      "outline_mm": [[0, 0], [{@width}, 0], [{@width}, {@height}], [0, {@height}]],
+      "supports_mm": [{supports.join(", ")}],
+      "stroke_um": \{"low": -200, "high": 300},
+      "warp_um": {@warp},
+      "tilt_um": {@tilt},
+      "probes": [{probes.join(", ")}]
+    }
+    """)
+}
+
+// The same layout, with probes in even rows and columns from edge to edge.
+pub fn Layout.with_probe_grid(self, steps: Int) -> Layout {
+  side = steps + 1
+  probes = List.filled_by(side * side, i => {
+    (@width * F64(i % side) / F64(steps), @height * F64(i / side) / F64(steps))
+  })
+
+  Layout { ..self, probes }
+}
