@@ -103,7 +103,7 @@ data Plane { middle: F64, x_slope: F64, y_slope: F64 }
 fn Plane.height(self, spot: Spot) -> F64 { @middle + @x_slope * spot.x + @y_slope * spot.y }
 
 // A slight preference for a level plane, which settles the slope across a very thin board.
-const level_bias = 1e-6
+const level_bias = 1e-12
 
 // Fits a plane by least squares.
 fn best_fit(spots: [Spot], heights: [F64]) -> Plane {

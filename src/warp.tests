@@ -69,3 +69,21 @@ test "the smallest and the thinnest boards still get a sensible warp" {
   warp = warp_of(Plate(Outline(corners), corners[..each(0..=3)]), 1000, each(0..5))
   expect warp.at(Point { x: far / 2, y: far / 2 }).abs() <= 2000
 }
+
+// The slopes of the plane that fits best are zero just when the heights don't lean either way.
+test "warp is measured from the plane that fits best, however narrow the board is" {
+  narrow = Outline(points([(0, 0), (600, 0), (600, 3), (0, 3)]))
+  outline = each(rectangle(), l_shape(), narrow)
+  plate = Plate(outline, [])
+  warp = warp_of(plate, 1000, each(0..10))
+  corner = outline.bounds.spot(Point { x: outline.bounds.right, y: outline.bounds.top })
+  var total = 0.0, x_lean = 0.0, y_lean = 0.0
+  for spot in plate.survey {
+    share = warp.unrounded(spot) / F64(plate.survey.size)
+    total += share
+    x_lean += share * spot.x / corner.x
+    y_lean += share * spot.y / corner.y
+  }
+
+  expect [total, x_lean, y_lean].all(micrometres => micrometres.abs() < 0.01)
+}
