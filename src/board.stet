@@ -1,10 +1,10 @@
 // Synthetic boards, and what each probe finds on them.
 import random
 import ./contact { Contact, classify }
-import ./fixture { Fixture, Probe }
+import ./fixture { Allowance, Fixture, Probe }
 import ./outline { Spot }
 import ./tilt { Tilt, random_tilt }
-import ./warp { Plate, Warp }
+import ./warp { FreeShape, Plate, Warp, random_shape }
 
 // One probe on one board.
 pub type Reading {
@@ -48,14 +48,33 @@ pub fn Board.failures(self) -> List<Reading> {
 // All the boards that one seed gives for one fixture.
 pub type Batch { pub readonly fixture: Fixture, pub readonly seed: u64, plate: Plate }
   claim @plate.supports == @fixture.supports
+  claim identical(@plate.survey, @fixture.outline.survey())
 
 pub fn Batch.new(take fixture: Fixture, seed: u64) -> Batch {
   plate = Plate(fixture.outline, fixture.supports)
   Batch { fixture, seed, plate }
 }
 
-// Each board has its own random numbers, so it doesn't depend on how many others are made.
+// Returns all that's random about a board: its shape before it's pinned, and its tilt. Each board
+// has its own random numbers, so it doesn't depend on how many others are made.
+fn arrival(
+  survey: [Spot],
+  warp: Allowance,
+  tilt: Allowance,
+  seed: u64,
+  number: Int,
+) -> (FreeShape, Tilt) {
+  var rng = random.stream(seed, number)
+  shape = random_shape(survey, warp, edit rng)
+  (shape, random_tilt(tilt, edit rng))
+}
+
 pub fn Batch.board(self, number: Int) -> Board {
+  // It's the board that this seed and number give for the fixture's outline, warp and tilt.
+  spec expected = arrival(@fixture.outline.survey(), @fixture.warp, @fixture.tilt, @seed, number)
+  claim result.number == number
+  claim identical(result.warp.free, expected.0) and result.tilt == expected.1
+
   // Every probe is read once, at the board's height there.
   claim result.readings.size == @fixture.probes.size
   claim every i, probe in @fixture.probes {
@@ -72,14 +91,24 @@ pub fn Batch.board(self, number: Int) -> Board {
     if @fixture.supports.has(reading.probe.at) { reading.height.abs() <= @fixture.tilt }
   }
 
-  var rng = random.stream(@seed, number)
-  warp = @plate.random_warp(@fixture.warp, edit rng)
-  tilt = random_tilt(@fixture.tilt, edit rng)
+  (shape, tilt) = arrival(@plate.survey, @fixture.warp, @fixture.tilt, @seed, number)
+  warp = @plate.pin(shape)
   readings = @fixture.probes.map(probe => {
     Reading(probe, warp.at(probe.at) + tilt.at(@fixture.outline.bounds, probe.at))
   })
 
   Board { number, warp, tilt, readings }
+}
+
+// Two layouts with one seed are tried on the same boards, whatever their supports, probes and
+// strokes are.
+pub proof fn layouts_get_the_same_boards(one: Batch, other: Batch, number: Int) {
+  require one.seed == other.seed, one.fixture.outline == other.fixture.outline
+  require one.fixture.warp == other.fixture.warp, one.fixture.tilt == other.fixture.tilt
+
+  claim if one.board(number) returns first and other.board(number) returns second {
+    identical(first.warp.free, second.warp.free) and first.tilt == second.tilt
+  }
 }
 
 // The height anywhere, for drawing. It can differ from a reading by that reading's rounding.

@@ -65,3 +65,13 @@ test "a fixture's boards have each tilt within its tolerance about equally often
     for bottom in -2..=2 { expect 65 <= (counts.get([top, bottom]) else 0) <= 135 }
   }
 }
+
+test "layouts with other supports and probes get the same boards" (seed: u64, count: u8) {
+  bare = Layout { tilt: 100 }
+  supports = List.filled_by(Int(count) % 9 + 1, i => (F64(i * 19), F64(i * i)))
+  held = Layout { ..bare, supports }.with_probe_grid(2)
+  number = each(1, 2)
+  one = Batch(bare.fixture(), seed).board(number)
+  other = Batch(held.fixture(), seed).board(number)
+  expect (one.warp.free, one.tilt) == (other.warp.free, other.tilt)
+}

@@ -18,6 +18,7 @@ pub type Plate {
 
 pub fn Plate.new(outline: Outline, supports: [Point]) -> Plate {
   claim result.supports == supports
+  claim identical(result.survey, outline.survey())
 
   Plate {
     bounds: outline.bounds,
@@ -28,13 +29,17 @@ pub fn Plate.new(outline: Outline, supports: [Point]) -> Plate {
 }
 
 // The warp of one board, once it's pinned.
-pub type Warp { bounds: Bounds, pub readonly supports: List<Point>, free: FreeShape, pull: Spline }
+pub type Warp {
+  bounds: Bounds,
+  pub readonly supports: List<Point>,
+  pub readonly free: FreeShape,
+  pull: Spline,
+}
 
-// `amount` is the warp before the board is pinned, from its lowest point to its highest.
-pub fn Plate.random_warp(self, amount: Allowance, edit rng: random.Rng) -> Warp {
+pub fn Plate.pin(self, free: FreeShape) -> Warp {
   claim result.supports == @supports
+  claim identical(result.free, free)
 
-  free = FreeShape(random_waves(edit rng), @survey, amount)
   Warp { bounds: @bounds, supports: @supports, free, pull: @pins.fit(spot => free.height(spot)) }
 }
 
@@ -79,9 +84,11 @@ fn Waves.height(self, spot: Spot) -> F64 {
 }
 
 // A board as it arrives. The waves are levelled, since a slope isn't warp, and then scaled.
-data FreeShape { waves: Waves, level: Plane, scale: F64 }
+pub type FreeShape { waves: Waves, level: Plane, scale: F64 }
 
-fn FreeShape.new(waves: Waves, survey: [Spot], amount: Allowance) -> FreeShape {
+// `amount` is the shape's warp, from the lowest spot of the survey to the highest.
+pub fn random_shape(survey: [Spot], amount: Allowance, edit rng: random.Rng) -> FreeShape {
+  waves = random_waves(edit rng)
   heights = survey.map(spot => waves.height(spot))
   level = best_fit(survey, heights)
   var lowest = F64.infinity(), highest = -F64.infinity()

@@ -2,7 +2,7 @@ import ./samples { l_shape, points, rectangle }
 
 fn warp_of(plate: Plate, amount: Allowance, seed: Int) -> Warp {
   var rng = random.new(seed)
-  plate.random_warp(amount, edit rng)
+  plate.pin(random_shape(plate.survey, amount, edit rng))
 }
 
 // Returns the warp at every second millimetre of the board.
