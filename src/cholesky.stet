@@ -33,7 +33,7 @@ pub fn Cholesky.solve(self, right_side: [F64]) -> List<F64> {
 }
 
 // `longer` may have extra items, which are left out.
-fn dot(values: [F64], longer: [F64]) -> F64 {
+pub fn dot(values: [F64], longer: [F64]) -> F64 {
   require values.size <= longer.size
 
   var total = 0.0

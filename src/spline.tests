@@ -1,10 +1,17 @@
+const plate = [
+  Spot { x: -0.4, y: -0.3 },
+  Spot { x: 0.4, y: -0.3 },
+  Spot { x: 0.4, y: 0.3 },
+  Spot { x: -0.4, y: 0.3 },
+]
+
 fn hill(spot: Spot) -> F64 { (4.0 * spot.x + 1.0).sin() * (3.0 * spot.y).cos() }
 
 // On a board with warp of a millimetre, this is a tenth of a micrometre.
 const tolerance = 1e-4
 
 fn expect_fit(spots: [Spot]) {
-  spline = Pins(spots).fit(spot => hill(spot))
+  spline = Pins(spots, plate).fit(spot => hill(spot))
   for spot in spots { expect spline.height(spot).is_near(hill(spot), tolerance) }
 }
 
@@ -20,11 +27,18 @@ test "the spline meets pins that are crowded together" {
 }
 
 test "pins on a slope leave the plate flat between them" {
-  pins = Pins([Spot { x: -0.4, y: -0.3 }, Spot { x: 0.4, y: -0.3 }, Spot { x: 0.0, y: 0.3 }])
+  pins = Pins([Spot { x: -0.4, y: -0.3 }, Spot { x: 0.4, y: -0.3 }, Spot { x: 0.0, y: 0.3 }], plate)
   spline = pins.fit(spot => 0.5 + spot.x - spot.y)
-  expect spline.height(Spot { x: 0.1, y: 0.0 }).is_near(0.6, 0.005)
+  expect spline.height(Spot { x: 0.1, y: 0.0 }).is_near(0.6, 1e-9)
 }
 
 test "with no pins, the plate stays at zero" {
-  expect Pins([]).fit(spot => hill(spot)).height(Spot { x: 0.1, y: 0.2 }) == 0.0
+  expect Pins([], plate).fit(spot => hill(spot)).height(Spot { x: 0.1, y: 0.2 }) == 0.0
+}
+
+test "the spline meets pins that are almost in a line" (cells: List<(i8, i8)>) {
+  width = each(1e-9, 1e-6, 1e-4, 1e-3, 5e-3, 1e-2)
+  expect_fit(cells.map(((along, across)) => {
+    Spot { x: F64(along) / 370.0, y: F64(along) / 500.0 + width * F64(across) / 128.0 }
+  }))
 }

@@ -3,9 +3,9 @@
 import math { tau }
 import random
 import extra/perlin
-import ./cholesky { Cholesky }
 import ./fixture { Allowance }
 import ./outline { Bounds, Outline, Point, Spot }
+import ./plane { Plane, best_fit }
 import ./spline { Pins, Spline }
 
 // What every board in one fixture has in common, worked out once.
@@ -20,11 +20,12 @@ pub fn Plate.new(outline: Outline, supports: [Point]) -> Plate {
   claim result.supports == supports
   claim identical(result.survey, outline.survey())
 
+  survey = outline.survey()
   Plate {
     bounds: outline.bounds,
     supports: copy supports,
-    survey: outline.survey(),
-    pins: Pins(supports.map(support => outline.bounds.spot(support))),
+    survey,
+    pins: Pins(supports.map(support => outline.bounds.spot(support)), survey),
   }
 }
 
@@ -103,27 +104,4 @@ pub fn random_shape(survey: [Spot], amount: Allowance, edit rng: random.Rng) -> 
 
 fn FreeShape.height(self, spot: Spot) -> F64 {
   @scale * (@waves.height(spot) - @level.height(spot))
-}
-
-data Plane { middle: F64, x_slope: F64, y_slope: F64 }
-
-fn Plane.height(self, spot: Spot) -> F64 { @middle + @x_slope * spot.x + @y_slope * spot.y }
-
-// A slight preference for a level plane, which settles the slope across a very thin board.
-const level_bias = 1e-12
-
-// Fits a plane by least squares.
-fn best_fit(spots: [Spot], heights: [F64]) -> Plane {
-  var products = [[0.0; 3]; 3], moments = [0.0; 3]
-  for at, spot in spots {
-    terms = [1.0, spot.x, spot.y]
-    for i in 0..3 {
-      moments[i] += terms[i] * heights[at]
-      for j in 0..3 { products[i][j] += terms[i] * terms[j] }
-      products[i][i] += level_bias
-    }
-  }
-
-  fit = Cholesky(3, (i, j) => products[i][j]).solve(moments)
-  Plane { middle: fit[0], x_slope: fit[1], y_slope: fit[2] }
 }

@@ -1,4 +1,5 @@
 import ./samples { l_shape, points, rectangle }
+import ./textbook { TextbookSpline }
 
 fn warp_of(plate: Plate, amount: Allowance, seed: Int) -> Warp {
   var rng = random.new(seed)
@@ -24,7 +25,13 @@ test "the surface itself comes down to each support" (cells: List<(u8, u8)>, see
   warp = warp_of(Plate(rectangle(), supports), 2000, seed)
   for support in supports {
     expect warp.at(support) == 0
-    expect warp.at(Point { x: support.x + 1, y: support.y }) == 0
+    here = warp.unrounded(warp.bounds.spot(support))
+    expect here.abs() < 0.1
+
+    // Supports that are close to a line can lean a board so steeply that even this step rises.
+    beside = Point { x: support.x + 1, y: support.y }
+    rise = warp.unrounded(warp.bounds.spot(beside)) - here
+    expect F64(warp.at(beside)).is_near(rise, 0.6)
   }
 }
 
@@ -86,4 +93,112 @@ test "warp is measured from the plane that fits best, however narrow the board i
   }
 
   expect [total, x_lean, y_lean].all(micrometres => micrometres.abs() < 0.01)
+}
+
+fn strip(width: Int, height: Int) -> Outline {
+  Outline(points([(0, 0), (width, 0), (width, height), (0, height)]))
+}
+
+// 25 points, from edge to edge.
+fn lattice(bounds: Bounds) -> List<Point> {
+  List.filled_by(25, i => {
+    Point { x: bounds.width() * (i % 5) / 4, y: bounds.height() * (i / 5) / 4 }
+  })
+}
+
+fn Warp.free_at(self, point: Point) -> F64 { @free.height(@bounds.spot(point)) }
+
+// How far the supports have moved the board at this point.
+fn Warp.moved_at(self, point: Point) -> F64 { F64(@at(point)) - @free_at(point) }
+
+// Twice the triangle's area, which is negative if its corners go clockwise.
+fn area(a: Point, b: Point, c: Point) -> F64 {
+  F64((b.x - a.x) * (c.y - a.y) - (b.y - a.y) * (c.x - a.x))
+}
+
+// Rounding to whole micrometres accounts for half of this.
+const micrometre = 1.0
+
+test "three supports that aren't in a line don't bend a board at all" {
+  (outline, supports) = each(
+    (strip(300, 20), points([(5, 3), (295, 3), (150, 17)])),
+    (strip(3, 600), points([(0, 10), (3, 200), (1, 590)])),
+    (rectangle(), points([(5, 5), (155, 5), (80, 95)])),
+    (rectangle(), points([(5, 50), (155, 50), (80, 51)])),
+    (rectangle(), points([(150, 90), (151, 90), (150, 91)])),
+  )
+
+  warp = warp_of(Plate(outline, supports), 1000, each(0..50))
+  [a, b, c] = supports else panic("there are three")
+  for point in lattice(outline.bounds) {
+    plane = (
+      area(point, b, c) * warp.free_at(a) + area(a, point, c) * warp.free_at(b)
+        + area(a, b, point) * warp.free_at(c)
+    ) / area(a, b, c)
+    expect warp.moved_at(point).is_near(-plane, micrometre)
+  }
+}
+
+test "a board bends as the textbook's thin plate does" (cells: List<(u8, u8)>, seed: u32) {
+  outline = each(rectangle(), strip(300, 20), strip(5, 400))
+  bounds = outline.bounds
+
+  // The textbook can't take supports that are all in a line, or two in one place.
+  supports = Set.of([(1, 3), (19, 3), (10, 17)] + cells.map(((x, y)) => (Int(x) % 21, Int(y) % 21)))
+    .map(((x, y)) => Point { x: bounds.width() * x / 20, y: bounds.height() * y / 20 })
+  warp = warp_of(Plate(outline, supports), 1000, seed)
+  textbook = TextbookSpline(supports, supports.map(support => warp.free_at(support)))
+  for point in lattice(bounds) {
+    expect warp.moved_at(point).is_near(-textbook.height(point), micrometre)
+  }
+}
+
+test "one support only raises or lowers a board" (seed: u32) {
+  support = Point { x: 150_000, y: 20_000 }
+  warp = warp_of(Plate(rectangle(), List.filled(each(1, 3), support)), 1000, seed)
+  for point in lattice(rectangle().bounds) {
+    expect warp.moved_at(point).is_near(-warp.free_at(support), micrometre)
+  }
+}
+
+test "two supports lean a board along their line, and not across it" (seed: u32) {
+  right = Point { x: each(21_000, 160_000), y: 90_000 }
+  left = Point { x: 20_000, y: 90_000 }
+  warp = warp_of(Plate(rectangle(), [left, right]), 1000, seed)
+  slope = (warp.free_at(right) - warp.free_at(left)) / F64(right.x - left.x)
+  for point in lattice(rectangle().bounds) {
+    lean = warp.free_at(left) + slope * F64(point.x - left.x)
+    expect warp.moved_at(point).is_near(-lean, micrometre)
+  }
+}
+
+// To meet such a support by leaning alone, a board would have to stand almost on its edge. It does
+// lean a little, since that's easier than bending, but by less than a tenth of its warp.
+test "a support that misses a line by a rounding error doesn't tip the board" {
+  ends = points([(0, 0), (160, 100)])
+  seed = each(0..20)
+  exact = warp_of(Plate(rectangle(), ends + [Point { x: 53_336, y: 33_335 }]), 1000, seed)
+  rounded = Point { x: 53_336, y: 33_335 + each(1, -35) }
+  near = warp_of(Plate(rectangle(), ends + [rounded]), 1000, seed)
+  for point in lattice(rectangle().bounds) { expect (near.at(point) - exact.at(point)).abs() < 100 }
+}
+
+test "three supports that are a tenth of a millimetre out of line don't tip the board" {
+  supports = [
+    Point { x: 121_200, y: 39_000 },
+    Point { x: 105_000, y: 7800 },
+    Point { x: 111_600, y: 20_280 },
+  ]
+  warp = warp_of(Plate(rectangle(), supports), 2000, each(0..20))
+  for support in supports {
+    expect warp.at(Point { x: support.x + 1, y: support.y }) == 0
+  }
+
+  for point in lattice(rectangle().bounds) { expect warp.at(point).abs() < 10 * 2000 }
+}
+
+test "no support near a line throws a board out by more than a hundred times its warp" {
+  middle = Point { x: 80_000, y: 50_000 + each(0, 1, 10, 100, 499, 501, 1000, 10_000) }
+  warp = warp_of(Plate(rectangle(), points([(0, 50), (160, 50)]) + [middle]), 1000, each(0..20))
+  for point in lattice(rectangle().bounds) { expect warp.at(point).abs() <= 100 * 1000 }
 }

@@ -1,0 +1,44 @@
+// Flat surfaces, which may lean.
+import ./cholesky { Cholesky }
+import ./outline { Spot }
+
+pub data Plane { middle: F64 = 0.0, x_slope: F64 = 0.0, y_slope: F64 = 0.0 }
+
+// Returns the plane with these slopes whose height at `zero` is zero.
+pub fn Plane.through(zero: Spot, x_slope: F64, y_slope: F64) -> Plane {
+  Plane { middle: -x_slope * zero.x - y_slope * zero.y, x_slope, y_slope }
+}
+
+pub fn Plane.height(self, spot: Spot) -> F64 { @middle + @x_slope * spot.x + @y_slope * spot.y }
+
+// The furthest that the plane is from zero, at any of these spots.
+pub fn Plane.reach(self, spots: [Spot]) -> F64 {
+  var most = 0.0
+  for spot in spots { most = max(most, @height(spot).abs()) }
+  most
+}
+
+pub fn Plane.add(edit self, other: Plane, times: F64) {
+  @middle += times * other.middle
+  @x_slope += times * other.x_slope
+  @y_slope += times * other.y_slope
+}
+
+// A slight preference for a level plane, which settles the slope across a very thin board.
+const level_bias = 1e-12
+
+// Fits a plane by least squares.
+pub fn best_fit(spots: [Spot], heights: [F64]) -> Plane {
+  var products = [[0.0; 3]; 3], moments = [0.0; 3]
+  for at, spot in spots {
+    terms = [1.0, spot.x, spot.y]
+    for i in 0..3 {
+      moments[i] += terms[i] * heights[at]
+      for j in 0..3 { products[i][j] += terms[i] * terms[j] }
+      products[i][i] += level_bias
+    }
+  }
+
+  fit = Cholesky(3, (i, j) => products[i][j]).solve(moments)
+  Plane { middle: fit[0], x_slope: fit[1], y_slope: fit[2] }
+}
