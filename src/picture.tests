@@ -25,3 +25,75 @@ test "only the failures are named" {
   svg = draw(batch, batch.board(1)).xml()
   expect svg.count(`class="name"`) == 1 and svg.contains(">GND</text>")
 }
+
+// On the page, the sample board is 5.375 pixels to the millimetre, with its corner at 40,663.75.
+fn sample_picture() -> Text {
+  batch = Batch(parse(fixture_json), 7)
+  draw(batch, batch.board(3)).xml()
+}
+
+// Returns where each element of this class is, leaving out the key.
+fn places(svg: Str, class: Str) -> List<Text> {
+  svg.cut_text(`<g class="key"`).0.lines().filter_map(line => {
+    rest = try line.cut_text("class=\"{class}\" transform=\"translate(").1
+    "{rest.cut(')').0}"
+  })
+}
+
+test "the outline, each support and each probe are drawn at their places" {
+  svg = sample_picture()
+  edge = "M40,663.8 900,663.8 900,126.3 40,126.3Z"
+  expect svg.contains("<path class=\"edge\" d=\"{edge}\"/>")
+  expect svg.contains("<clipPath id=\"board\"><path d=\"{edge}\"")
+  expect places(svg, "support") == ["66.9,636.9", "873.1,636.9", "873.1,153.1", "66.9,153.1"]
+  expect places(svg, "probe") == ["66.9,636.9", "470,393.7"]
+  expect places(svg, "mark") == ["577.5,180"]
+}
+
+test "the contours are behind the supports, and those are behind the probes and the marks" {
+  svg = sample_picture()
+  starts = ["contour", "edge", "support", "probe", "mark", "name"].map(class => {
+    svg.find_bytes("class=\"{class}\"") else panic("nothing is drawn as {class}")
+  })
+
+  expect starts.is_sorted()
+}
+
+test "a picture says which board it is, and how to make it again" {
+  svg = sample_picture()
+  expect svg.contains(">Board 3: 1 of 3 probes failed</text>")
+  expect svg.contains(
+    ">160 × 100 mm, from above · warp 900 µm before pinning · tilt 47 µm · stroke -200 to +300 µm · seed 7<"
+  )
+}
+
+test "the scale runs from the board's lowest height to its highest" {
+  batch = Batch(parse(fixture_json), 1)
+  board = batch.board(each(1..5))
+  (lowest, highest) = batch.height_range(board)
+  ticks = draw(batch, board).xml().lines().filter(line => line.contains(`H28"/>`))
+  expect ticks[0].contains(">{report.signed(lowest)}<")
+  expect ticks[ticks.size - 1].contains(">{report.signed(highest)}<")
+}
+
+test "where only four names fit, the mildest failure goes without" {
+  source = `
+    {
+      "outline_mm": [[0, 0], [50, 0], [50, 50], [0, 50]],
+      "supports_mm": [],
+      "stroke_um": {"low": 0, "high": 0},
+      "warp_um": 0,
+      "tilt_um": 0,
+      "probes": [
+        {"name": "C", "at_mm": [25, 25], "stroke_um": {"low": 30, "high": 99}},
+        {"name": "E", "at_mm": [25, 25], "stroke_um": {"low": 10, "high": 99}},
+        {"name": "A", "at_mm": [25, 25], "stroke_um": {"low": -99, "high": -50}},
+        {"name": "D", "at_mm": [25, 25], "stroke_um": {"low": -99, "high": -20}},
+        {"name": "B", "at_mm": [25, 25], "stroke_um": {"low": 40, "high": 99}}
+      ]
+    }
+    `
+  batch = Batch(parse(source), 1)
+  svg = draw(batch, batch.board(1)).xml()
+  expect ["A", "B", "C", "D", "E"].filter(name => not svg.contains(">{name}</text>")) == ["E"]
+}
