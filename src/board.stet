@@ -45,6 +45,14 @@ pub fn Board.failures(self) -> List<Reading> {
   @readings.filter(reading => reading.contact is not :touching)
 }
 
+// How many of the board's probes are in this class.
+pub fn Board.count(self, contact: Contact) -> Int {
+  claim result
+    == @readings.count(reading => classify(reading.height, reading.probe.stroke) == contact)
+
+  @readings.count(reading => reading.contact == contact)
+}
+
 // All the boards that one seed gives for one fixture.
 pub type Batch { pub readonly fixture: Fixture, pub readonly seed: u64, plate: Plate }
   claim @plate.supports == @fixture.supports

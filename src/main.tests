@@ -178,3 +178,24 @@ test "--seed chooses the boards, and its high bits count" with scenarios {
       != run("warped.json -n 3 --seed 7").stdout
   })
 }
+
+test "the table has just the probes that failed, with the most failures first" (seed: u16)
+    with scenarios {
+  with_tool(() => {
+    write_file("controller.json", example_json)
+    lines = run("controller.json -n 6 --seed {seed}").stdout.lines().map(line => "{line}")
+    var listed = Map<Text, Int>()
+    for line in lines {
+      if line.starts_with("  ") { listed.increment(line.words().list()[0]) }
+    }
+
+    heading = lines.find_where(line => line.starts_with("Probe ")) else lines.size - 1
+    rows = lines[heading + 1..].map(line => {
+      cells = line.words().list()
+      ("{cells[0]}", cells[1..3].sum(cell => cell.to_int() else panic("a count is a number")))
+    })
+
+    expect rows.size == listed.size and Map.of_pairs(rows) == listed
+    expect rows.map(row => -row.1).is_sorted()
+  })
+}

@@ -21,7 +21,27 @@ pub fn describe(reading: Reading) -> Text {
   "{found}, {reading.overrun()} µm beyond its stroke"
 }
 
+// How a summary with these counts begins.
+pub spec fn totals(
+  boards: Int,
+  failed_boards: Int,
+  failures: Int,
+  bottomed_out: Int,
+  lost: Int,
+) -> [u8] {
+  "\nBoards: {boards} ({failed_boards} with failures)\n".bytes
+    + "Failures: {failures} ({bottomed_out} bottomed out, {lost} lost)\n".bytes
+}
+
 pub fn summary_lines(summary: Summary) -> Text {
+  claim totals(
+    summary.boards,
+    summary.failed_boards,
+    summary.failures,
+    summary.bottomed_out(),
+    summary.lost(),
+  ).is_prefix_of(result.bytes)
+
   bottomed_out = summary.tallies.sum(tally => tally.bottomed_out)
   lost = summary.tallies.sum(tally => tally.lost)
   """
