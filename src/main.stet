@@ -28,7 +28,7 @@ fn check_boards(batch: Batch, count: BoardCount, folder: Path) {
     var summary = Summary()
     for number in 1..=count {
       board = batch.board(number)
-      gallery.save(folder, number, picture.draw(batch, board).xml())
+      gallery.save(folder, number, picture.file_contents(batch, board))
       summary.add(board)
       print(report.board_lines(board))
     }

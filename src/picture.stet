@@ -11,9 +11,55 @@ import ./view { Pixel, View, closed_path, page_height, page_width }
 
 const style: Html = embed "picture_style.svg"
 
-pub fn draw(batch: Batch, board: Board) -> Html {
+// Each of these is in a picture once for each mark, or for each mark of one class. A probe's name
+// can't add one, since its < is escaped.
+pub const any_mark = `<g class="mark"`
+pub const bottomed_out_mark = `</title><path class="bottomed-out"`
+pub const lost_mark = `</title><path class="lost"`
+
+// Returns the contents of a board's SVG file.
+pub fn file_contents(batch: Batch, board: Board) -> Text {
+  claim result == draw(batch, board).xml()
+  claim result.count(any_mark) == board.failures().size
+  claim result.count(bottomed_out_mark) == board.count(:bottomed_out)
+  claim result.count(lost_mark) == board.count(:lost)
+
+  // The proof of `draw` doesn't rule out a stray mark in the rest of the picture, or cover `xml`.
+  contents = draw(batch, board).xml()
+  if contents.count(any_mark) != board.failures().size
+      or contents.count(bottomed_out_mark) != board.count(:bottomed_out)
+      or contents.count(lost_mark) != board.count(:lost) {
+    panic("a picture has one mark for each failure")
+  }
+
+  contents
+}
+
+fn draw(batch: Batch, board: Board) -> Html {
+  // The marks are all there, whole and in order.
+  claim result.text().bytes.contains(source_of(marks(board, View(batch.fixture.outline.bounds))))
+
+  view = View(batch.fixture.outline.bounds)
+  surround(backdrop(batch, board, view), marks(board, view), overlay(board, view))
+}
+
+spec fn source_of(elements: [Html]) -> [u8] { elements.flat_map(element => element.text().bytes) }
+
+fn surround(take start: Html, elements: [Html], end: Html) -> Html {
+  claim result.text().bytes.contains(source_of(elements))
+
+  spec offset = start.text().size
+  middle = Html.join(elements)
+  prove middle.text().bytes == source_of(elements)
+  start.add(middle)
+  start.add(end)
+  prove appears_at(start.text().bytes, middle.text().bytes, offset)
+  start
+}
+
+// The start of the file, with all that's behind the marks.
+fn backdrop(batch: Batch, board: Board, view: View) -> Html {
   fixture = batch.fixture
-  view = View(fixture.outline.bounds)
   edge = closed_path(fixture.outline.corners.map(corner => view.pixel(corner)))
   (lowest, highest) = batch.height_range(board)
   bands = split_into_bands(lowest, highest, fixture.stroke)
@@ -35,7 +81,14 @@ pub fn draw(batch: Batch, board: Board) -> Html {
     <path class="edge" d="{edge}"/>
     {supports}
     {touching}
-    {marks(board, view)}
+
+    """
+}
+
+// The end of the file, with all that's in front of the marks.
+fn overlay(board: Board, view: View) -> Html {
+  """
+
     {names(board, view)}
     {key()}
     </svg>
@@ -57,6 +110,7 @@ fn conditions(board: Board, fixture: Fixture, seed: u64) -> Text {
 fn marks(board: Board, view: View) -> List<Html> {
   // Each failure has one mark, and nothing else has any.
   claim result.size == board.failures().size
+  claim every i, failure in board.failures() { result[i] == probe("mark", failure, view) }
 
   board.failures().map(reading => probe("mark", reading, view))
 }

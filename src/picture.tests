@@ -97,3 +97,10 @@ test "where only four names fit, the mildest failure goes without" {
   svg = draw(batch, batch.board(1)).xml()
   expect ["A", "B", "C", "D", "E"].filter(name => not svg.contains(">{name}</text>")) == ["E"]
 }
+
+test "a probe's name can't pass for a mark" {
+  name = each(any_mark, bottomed_out_mark, lost_mark).replace(`"`, `\"`)
+  batch = Batch(parse(fixture_json.replace(each("TP1", "GND"), name)), 7)
+  contents = file_contents(batch, batch.board(3))
+  expect [any_mark, bottomed_out_mark, lost_mark].map(mark => contents.count(mark)) == [1, 0, 1]
+}
