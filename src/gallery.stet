@@ -3,24 +3,78 @@ import io
 
 fn picture_name(number: Int) -> Text { "board-{number.zero_pad(4)}.svg" }
 
+fn path_in(folder: Path, name: Str) -> Path { "{folder}/{name}" }
+
 // Whether a run could have given a picture exactly this name.
 fn is_picture_name(name: Str) -> Bool {
   number = name.trim_prefix("board-").trim_suffix(".svg").to_int() else return false
   number >= 1 and name == picture_name(number)
 }
 
-// Makes the folder, or clears it of an earlier run's pictures, whose marks this run's summary
-// wouldn't count.
-pub fn prepare(folder: Path) {
-  io.make_folders(folder)
-  for name in io.list_names(folder) {
-    if is_picture_name(name) { io.remove("{folder}/{name}", durable: false) }
-  }
+// `pictures` has the contents of each file that this run has saved, from board 1 on.
+pub type Gallery {
+  pub readonly folder: Path,
+  pub readonly size: Int = 0,
+  pub readonly pictures: ProofOnly<List<Text>> = proof_only([]),
+}
+  claim @size == @pictures.size
+
+// How many times `text` is in the pictures, over all of them.
+pub spec fn Gallery.count(self, text: Str) -> Int {
+  @pictures.sum(picture => picture.bytes.count_occurrences(text))
 }
 
-// The pictures can be made again, so they needn't survive a power cut.
-pub fn save(folder: Path, number: Int, svg: Str) {
-  io.save("{folder}/{picture_name(number)}", svg, durable: false)
+// Makes the folder, or clears it of an earlier run's pictures, whose marks this run's summary
+// wouldn't count.
+pub fn Gallery.new(folder: Path) -> Gallery {
+  claim if succeeds { result.folder == folder and result.pictures.is_empty() }
+
+  // It removes every picture that it finds, and nothing else.
+  claim if succeeds {
+    any io.list_names(listed) returned names {
+      listed == folder and every name in names {
+        if is_picture_name(name) { io.remove(path_in(folder, name)) returned _ }
+      }
+    }
+  }
+
+  claim never uses files except [files.read, io.make_folders, io.remove]
+  claim before io.remove(removed, _) {
+    any is_picture_name(name) returned true { removed == path_in(folder, name) }
+  }
+
+  io.make_folders(folder)
+  found = io.list_names(folder)
+  for at, name in found {
+    invariant every earlier in found[..at] {
+      if is_picture_name(earlier) { io.remove(path_in(folder, earlier)) returned _ }
+    }
+
+    if is_picture_name(name) { io.remove(path_in(folder, name), durable: false) }
+  }
+
+  Gallery { folder }
+}
+
+// Saves the next board's picture. It can be made again, so it needn't survive a power cut.
+pub fn Gallery.add(edit self, svg: Str) {
+  claim @folder == old @folder
+  claim if succeeds { @pictures == old @pictures + [svg] and io.save returned _ }
+  claim never uses files except [io.save]
+  claim before io.save(path, contents, _) {
+    path == path_in(old @folder, picture_name(old @size + 1)) and contents == svg.bytes
+  }
+
+  io.save(path_in(@folder, picture_name(@size + 1)), svg, durable: false)
+  @size += 1
+  @pictures = proof_only(@pictures + [svg])
+}
+
+// No picture is saved over another one of the same run.
+pub proof fn names_differ(one: Int, other: Int) {
+  require 1 <= one < other
+
+  claim picture_name(one) != picture_name(other)
 }
 
 test "only a run's own names are taken for pictures" {

@@ -3,7 +3,7 @@ import io
 import system
 import ./board { Batch }
 import ./fixture
-import ./gallery
+import ./gallery { Gallery }
 import ./picture
 import ./report
 import ./summary { Summary }
@@ -22,19 +22,70 @@ Options is cli.Cli {
 
 type BoardCount = Int where it >= 1
 
-fn check_boards(batch: Batch, count: BoardCount, folder: Path) {
-  gallery.prepare(folder)
-  io.with_stdout(print => {
-    var summary = Summary()
-    for number in 1..=count {
-      board = batch.board(number)
-      gallery.save(folder, number, picture.file_contents(batch, board))
-      summary.add(board)
-      print(report.board_lines(board))
-    }
+// Only check_boards changes any file, and it runs once, so its claims are about the whole run.
+claim never uses files except [files.read, check_boards]
+claim before check_boards(_, _, _) { check_boards never called }
 
+fn check_boards(batch: Batch, count: BoardCount, folder: Path) {
+  claim never uses files except [Gallery.new, Gallery.add]
+  claim Gallery.new.calls.size <= 1
+
+  // The summary waits for the last picture, and then counts the marks in all of those saved.
+  claim before report.summary_lines(summary) {
+    last Gallery.add(saved, _) returned _ and saved.size == count and agrees(summary, saved)
+  }
+
+  claim if succeeds {
+    any report.summary_lines(_) returned lines {
+      io.printed() is some(out) and out.ends_with(lines)
+    }
+  }
+
+  var gallery = Gallery(folder)
+  io.with_stdout(print => {
+    summary = check_each(batch, count, edit gallery, print)
     print(report.summary_lines(summary))
   })
+}
+
+// Saves each board's picture, and prints its failures.
+fn check_each(
+  batch: Batch,
+  count: BoardCount,
+  edit gallery: Gallery,
+  print: fn([u8]) fails io.Error,
+) -> Summary {
+  require gallery.size == 0
+
+  claim if succeeds { gallery.size == count and agrees(result, gallery) }
+  claim if succeeds {
+    last Gallery.add(saved, _) returned _ and identical(saved, gallery)
+  }
+
+  var summary = Summary()
+  for done in 0..count {
+    invariant gallery.size == done and agrees(summary, gallery)
+    invariant if done > 0 {
+      last Gallery.add(saved, _) returned _ and identical(saved, gallery)
+    }
+
+    board = batch.board(done + 1)
+    gallery.add(picture.file_contents(batch, board))
+    summary.add(board)
+    print(report.board_lines(board))
+  }
+
+  summary
+}
+
+// Each of the summary's counts is what you'd get from the saved files.
+spec fn agrees(summary: Summary, gallery: Gallery) -> Bool {
+  summary.boards == gallery.size
+    and summary.failed_boards
+      == gallery.pictures.count(svg => svg.bytes.count_occurrences(picture.any_mark) > 0)
+    and summary.failures == gallery.count(picture.any_mark)
+    and summary.bottomed_out() == gallery.count(picture.bottomed_out_mark)
+    and summary.lost() == gallery.count(picture.lost_mark)
 }
 
 fn complain(exit_code: u8, message: Str) -> u8 {

@@ -1,5 +1,5 @@
 // These tests run the real main on a simulated machine.
-import server/scenarios { CommandResult, read_file, run_command, write_file }
+import server/scenarios { CommandResult, main_host, read_file, run_command, write_file }
 import ./samples { fixture_json }
 
 // Every height is zero, so the strokes alone decide what happens.
@@ -197,5 +197,18 @@ test "the table has just the probes that failed, with the most failures first" (
 
     expect rows.size == listed.size and Map.of_pairs(rows) == listed
     expect rows.map(row => -row.1).is_sorted()
+  })
+}
+
+test "a run that fills the disk keeps its pictures so far, and has no summary" with scenarios {
+  with_tool(() => {
+    expect run("flat.json -n 2").exit_code == 0
+    (first, second) = (picture_of(1), picture_of(2))
+    main_host().edit_disk(disk => disk.free_bytes = 100)
+    result = run("flat.json -n 4")
+    expect result.exit_code == 3
+    expect result.stdout.count("Board ") == 2 and not result.stdout.contains("Failures:")
+    expect (picture_of(1), picture_of(2)) == (first, second)
+    expect read_file("pictures/board-0003.svg") is none
   })
 }
