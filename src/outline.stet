@@ -38,13 +38,20 @@ pub fn Bounds.spot(self, point: Point) -> Spot {
 pub type Outline { pub readonly corners: List<Point>, pub readonly bounds: Bounds }
 
 pub table BadOutline | message: Str {
-  no_area            | "needs three corners that aren't in one line"
+  no_area            | "needs an area, with three corners that aren't in one line"
   crossing           | "has edges that cross; list the corners in order around the board"
 }
 
 pub fn Outline.new(corners: [Point]) -> Outline {
-  if is_in_one_line(corners) { fail BadOutline.no_area }
-  if has_crossing(edges_of(corners)) { fail BadOutline.crossing }
+  edges = edges_of(corners)
+  if has_crossing(edges) { fail BadOutline.crossing }
+
+  // Edges that cross at a corner go around some region twice, or around two in opposite directions.
+  match windings(edges).filter(winding => winding != 0) {
+    [] => fail BadOutline.no_area
+    [1] | [-1] => {}
+    else => fail BadOutline.crossing
+  }
 
   var left = corners[0].x, right = left, bottom = corners[0].y, top = bottom
   for corner in corners {
@@ -124,6 +131,7 @@ fn Edge.is_right_of(self, point: Point) -> Bool {
 
 fn Edge.straddles(self, other: Edge) -> Bool { other.side(@from) * other.side(@to) < 0 }
 
+// Whether two edges cross between their corners.
 fn has_crossing(edges: [Edge]) -> Bool {
   for i, edge in edges {
     if edges[..i].any(other => edge.straddles(other) and other.straddles(edge)) { return true }
@@ -132,8 +140,25 @@ fn has_crossing(edges: [Edge]) -> Bool {
   false
 }
 
-fn is_in_one_line(corners: [Point]) -> Bool {
-  from = corners.first() else return true
-  to = corners.first_where(corner => corner != from) else return true
-  corners.all(corner => Edge { from, to }.side(corner) == 0)
+// Returns each different number of times that the edges go anticlockwise around a region. If none
+// cross between corners, every region starts at a corner, just to the right of an edge that goes on
+// upward from there.
+fn windings(edges: [Edge]) -> List<Int> {
+  var found = List<Int>()
+  for corner in edges.map(edge => edge.from) {
+    beside = edges.filter(edge => edge.upward().from.y <= corner.y < edge.upward().to.y)
+    for left in beside.filter(edge => edge.contains(corner)) {
+      to_its_right = beside.filter(edge => {
+        edge.upward().side(if edge.contains(corner) { left.upward().to } else { corner }) > 0
+      })
+
+      found.push_unique(to_its_right.sum(edge => (edge.to.y - edge.from.y).sign()))
+    }
+  }
+
+  found
+}
+
+fn Edge.upward(self) -> Edge {
+  if @from.y <= @to.y { self } else { Edge { from: @to, to: @from } }
 }

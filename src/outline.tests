@@ -1,3 +1,4 @@
+import math { tau }
 import ./samples { l_shape, points }
 
 test "an L has its edges and its inside, but not its notch" {
@@ -49,4 +50,58 @@ test "a survey has every corner, and stays out of a notch" {
   expect board.corners.all(corner => spots.has(board.bounds.spot(corner)))
   expect spots.size > 1000
   expect not spots.any(spot => spot.x > 0.0 and spot.y > 0.0)
+}
+
+test "edges can't cross at a corner, or go around twice" {
+  expect Outline(points([(0, 0), (10, 10), (10, 0), (5, 5), (0, 10)])) fails :crossing
+  expect Outline(points([(0, 0), (5, 5), (10, 10), (10, 0), (5, 5), (0, 10)])) fails :crossing
+  square = points([(0, 0), (10, 0), (10, 10), (0, 10)])
+  expect Outline(square + square) fails :crossing
+}
+
+test "an outline that only goes back the way it came has no area" {
+  expect Outline(points([(0, 0), (10, 0), (10, 10), (10, 0)])) fails :no_area
+}
+
+test "edges may touch, so a slit can lead to a hole" {
+  outside = points([(0, 0), (9, 0), (9, 9), (0, 9), (0, 0)])
+  board = Outline(outside + points([(3, 3), (3, 6), (6, 6), (6, 3), (3, 3)]))
+  expect board.contains(Point { x: 1000, y: 5000 })
+    and not board.contains(Point { x: 5000, y: 5000 })
+}
+
+// How many times the corners go anticlockwise around a place, by adding up the angles seen from it.
+fn turns_around(corners: [Point], x: F64, y: F64) -> Int {
+  var angle = 0.0
+  for i, from in corners {
+    to = corners[(i + 1) % corners.size]
+    (ax, ay, bx, by) = (F64(from.x) - x, F64(from.y) - y, F64(to.x) - x, F64(to.y) - y)
+    angle += (ax * by - ay * bx).atan2(ax * bx + ay * by)
+  }
+
+  (angle / tau).round().to_int() else panic("angles are finite")
+}
+
+type Cell = Int where 0 <= it < 9
+type Cells = List<Cell> where it.size <= 8
+
+// With so few places for corners, edges often touch or overlap.
+test "an outline is accepted just when it goes once around some area" (cells: Cells) {
+  corners = cells.map(cell => Point { x: cell % 3, y: cell / 3 })
+  if has_crossing(edges_of(corners)) {
+    expect Outline(corners) fails :crossing
+    return
+  }
+
+  // No edge goes through any of these places, and each region has at least one of them.
+  var turns = Set.of(List.filled_by(400, i => {
+    turns_around(corners, 0.031 + F64(i % 20) / 10.0, 0.053 + F64(i / 20) / 10.0)
+  }))
+
+  _ = turns.swap_remove(0)
+  match turns.keys() {
+    [] => expect Outline(corners) fails :no_area
+    [1] | [-1] => expect Outline(corners) succeeds
+    else => expect Outline(corners) fails :crossing
+  }
 }
