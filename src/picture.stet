@@ -48,12 +48,10 @@ spec fn source_of(elements: [Html]) -> [u8] { elements.flat_map(element => eleme
 fn surround(take start: Html, elements: [Html], end: Html) -> Html {
   claim result.text().bytes.contains(source_of(elements))
 
-  spec offset = start.text().size
   middle = Html.join(elements)
   prove middle.text().bytes == source_of(elements)
   start.add(middle)
   start.add(end)
-  prove appears_at(start.text().bytes, middle.text().bytes, offset)
   start
 }
 
