@@ -29,6 +29,7 @@ claim before check_boards(_, _, _) { check_boards never called }
 fn check_boards(batch: Batch, count: BoardCount, folder: Path) {
   claim never uses files except [Gallery.new, Gallery.add]
   claim Gallery.new.calls.size <= 1
+  claim if succeeds { Gallery.add.calls.size == count }
 
   // The summary waits for the last picture, and then counts the marks in all of those saved.
   claim before report.summary_lines(summary) {
@@ -57,6 +58,7 @@ fn check_each(
 ) -> Summary {
   require gallery.size == 0
 
+  claim if succeeds { Gallery.add.calls.size == count }
   claim if succeeds { gallery.size == count and agrees(result, gallery) }
   claim if succeeds {
     last Gallery.add(saved, _) returned _ and identical(saved, gallery)
@@ -64,6 +66,7 @@ fn check_each(
 
   var summary = Summary()
   for done in 0..count {
+    invariant Gallery.add.calls.size == done
     invariant gallery.size == done and agrees(summary, gallery)
     invariant if done > 0 {
       last Gallery.add(saved, _) returned _ and identical(saved, gallery)
