@@ -45,6 +45,7 @@ and 3 if a picture can't be saved.
   below `low`, and lost above `high`. A probe may have its own stroke.
 - `warp_um` is how far from flat a board is as it arrives, from its lowest point to its highest. The
   supports then pull it to zero where they hold it, and it bends between them as a thin plate does.
+  Three supports only lean it, so three that are nearly in a line can tip it a long way.
 - `tilt_um` is the most that tilt may raise or lower a corner of the rectangle around the board.
 
 The model leaves out gravity, the probes' own force, and the stiffness of the parts on the board.
@@ -57,9 +58,26 @@ Proved:
 - Warp is exactly zero at every support. The code returns zero there outright, and it's only tested
   that the surface around a support comes down to meet it.
 - Tilt never moves a point of the board by more than the tolerance.
-- A board's list of marks, and what it adds to the summary's failure count, both equal the number of
-  its probes that are outside their strokes. Writing those into the SVG and the report is only
-  tested, by counting the marks in the saved files.
+- A board's tilt, and its shape before it's pinned, depend only on the seed, its number, the
+  outline, `warp_um` and `tilt_um`. So layouts with other supports or probes get the same boards.
+  That the shape is as warped as `warp_um` says is only tested.
+- A run that finishes saves one picture for each board, under its own name, and then prints the
+  summary. The summary's failures, and its counts of bottomed out and lost, equal the marks in
+  those files. Its boards with failures are the files that have any mark. This rests on the check
+  below, and doesn't cover another program, or another run, that changes the folder.
+- Before that, it removes each file in the folder that it takes for an earlier picture, and no
+  other. Which names it takes for pictures is only tested.
 
-Only tested: the size and smoothness of the warp, the contours and labels, reading the fixture, the
-counts for each class and each probe, which files are removed, and that a seed repeats its boards.
+Checked on every picture, before it's saved: its text has as many marks, in all and of each class,
+as the board has probes outside their strokes. If not, the run stops with no summary. It's proved
+that the drawing holds a mark for each failure, so this is there to catch a stray or damaged one.
+That the marks are valid SVG, in the right places and in front of the contours, is only tested.
+
+Only tested:
+- The size and smoothness of the warp, and that each tilt is equally likely.
+- The bending. It's compared with a textbook thin-plate spline, to within a micrometre, on wide
+  boards and narrow strips. Supports in a line, or almost in one, have tests of their own.
+- That a seed gives the heights that it gave before, including in the example above.
+- The rest of a picture: its outline, supports, contours, scale, caption and labels.
+- Each board's lines in the report, and the table of probes.
+- Reading the command line and the fixture, and refusing a bad one.
