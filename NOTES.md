@@ -7,10 +7,10 @@
   failure rates are those of boards that are as warped as you said.
 - **Do the supports tilt too?** Yes. Warp is zero at a support, but the height there is the tilt.
 - **Is there one stroke, or one for each probe?** The fixture has one, and a probe may have its own.
-- **When are supports in a line?** When they miss it by no more than a hundredth of its length, and a
-  hundredth of the board's reach from it: half a millimetre, down the middle of a 160 by 100 mm board.
-  The board then bends to meet them. Just beyond that it leans instead, by up to about a hundred
-  times its warp, and most probes fail. Should such a layout be refused, or get a warning?
+- **When are supports in a line?** When they miss it by no more than a hundredth of its length, and
+  a hundredth of the board's reach from it: half a millimetre, down the middle of a 160 by 100 mm
+  board. The board then bends to meet them. Just beyond that it leans instead, by up to about a
+  hundred times its warp, and most probes fail. Should such a layout be refused, or get a warning?
 - **How wavy is a real board?** The spec doesn't say. These mostly bow and twist, with a weak
   ripple about as long as the board. A local buckle between close supports isn't modelled.
   Failure rates depend on this choice, and it hasn't been compared with measured boards.
@@ -27,9 +27,9 @@
 - Positions are rounded to the nearest micrometre. No length may be over a kilometre either way.
 - A probe or a support must be on the board, and its edge counts. An outline needs an area, and its
   edges can't cross, even at a corner. They may touch, so a slit can lead to a hole.
-- Any number of supports will do, even none, or several in one place or in a line. A board
-  shifts and leans onto its supports before it bends, so one, two or three don't bend it at all,
-  unless the three are in a line. Supports that are exactly in a line don't lean it across that line.
+- Any number of supports will do, even none, or several in one place or in a line. A board shifts
+  and leans onto its supports before it bends, so one, two or three don't bend it at all, unless the
+  three are in a line. Supports that are exactly in a line don't lean it across that line.
 - Each probe needs its own name, on one line. A field that the file shouldn't have is refused.
 - A board's shape and tilt don't depend on how many boards are made, or on the supports and probes,
   so two layouts with one seed are tried on the same boards.
