@@ -95,6 +95,41 @@ test "warp is measured from the plane that fits best, however narrow the board i
   expect [total, x_lean, y_lean].all(micrometres => micrometres.abs() < 0.01)
 }
 
+// A peak may fall between the spots where the warp is measured, so this allows 5 µm in 1000.
+fn expect_same_board(one: Outline, other: Outline, seed: Int) {
+  first = warp_of(Plate(one, []), 1000, seed)
+  second = warp_of(Plate(other, []), 1000, seed)
+  for point in lattice(one.bounds) { expect (first.at(point) - second.at(point)).abs() <= 5 }
+}
+
+// The rectangle, with its top right corner rounded to 3 mm.
+fn rounded_rectangle(segments: Int) -> Outline {
+  arc = List.filled_by(segments + 1, i => {
+    angle = tau / 4.0 * F64(i) / F64(segments)
+    Point {
+      x: 157_000 + (3000.0 * angle.cos()).round().to_int_clamped(0, 3000),
+      y: 97_000 + (3000.0 * angle.sin()).round().to_int_clamped(0, 3000),
+    }
+  })
+
+  Outline(points([(0, 100), (0, 0), (160, 0)]) + arc)
+}
+
+test "a board is the same however finely a rounded corner is drawn" {
+  expect_same_board(rounded_rectangle(8), rounded_rectangle(90), each(0..10))
+}
+
+test "a board is the same whichever slit leads to its hole" {
+  outside = rectangle().corners
+  from_below = points([(0, 0), (70, 40), (70, 60), (90, 60), (90, 40), (70, 40)])
+  from_above = points([(160, 100), (90, 60), (90, 40), (70, 40), (70, 60), (90, 60)])
+  expect_same_board(
+    Outline(from_below + outside),
+    Outline(outside[..2] + from_above + outside[2..]),
+    each(0..10),
+  )
+}
+
 fn strip(width: Int, height: Int) -> Outline {
   Outline(points([(0, 0), (width, 0), (width, height), (0, height)]))
 }
