@@ -115,6 +115,52 @@ fn rounded_rectangle(segments: Int) -> Outline {
   Outline(points([(0, 100), (0, 0), (160, 0)]) + arc)
 }
 
+// A board of four 40 mm columns with sloping tops. `tops` sets its depth at each of their sides.
+data Skyline { tops: [u8; 5], extra_corners: List<u16>, slit: u8, is_clockwise: Bool }
+
+fn Skyline.depth(self, side: Int) -> Int { 1000 + 400 * Int(@tops[side]) }
+
+// The extra corners are on the bottom edge, and the slit has no width, so neither changes the
+// board.
+fn Skyline.corners(self) -> List<Point> {
+  origin = Point { x: 0, y: 0 }
+  slit = [origin, Point { x: 600 * Int(@slit), y: 500 }, origin]
+  bottom = (@extra_corners.map(x => Int(x)).sorted() + [160_000]).map(x => Point { x, y: 0 })
+  top = List.filled_by(5, side => Point { x: 40_000 * side, y: @depth(side) }).reversed()
+  corners = slit + bottom + top
+  if @is_clockwise { corners.reversed() } else { corners }
+}
+
+// This cuts the board into cells of its own, and takes nothing from the outline's survey.
+test "the plane that warp is measured from fits the whole area of any board" (
+  skyline: Skyline,
+  seed: u32,
+) {
+  is_upright = each(false, true)
+  outline = Outline(skyline.corners().map(corner => {
+    if is_upright { Point { x: corner.y, y: corner.x } } else { corner }
+  }))
+
+  warp = warp_of(Plate(outline, []), 1000, seed)
+  deepest = if is_upright { outline.bounds.width() } else { outline.bounds.height() }
+  var whole = 0, total = 0.0, x_lean = 0.0, y_lean = 0.0
+  for x in 500..160_000 by 1000 {
+    (side, beyond) = (x / 40_000, x % 40_000)
+    depth = (skyline.depth(side) * (40_000 - beyond) + skyline.depth(side + 1) * beyond) / 40_000
+    for row in 0..40 {
+      y = depth * (2 * row + 1) / 80
+      volume =
+        F64(depth) * warp.free_at(if is_upright { Point { x: y, y: x } } else { Point { x, y } })
+      whole += depth
+      total += volume
+      x_lean += volume * F64(x) / 160_000.0
+      y_lean += volume * F64(y) / F64(deepest)
+    }
+  }
+
+  for moment in [total, x_lean, y_lean] { expect (moment / F64(whole)).abs() < 0.5 }
+}
+
 test "a board is the same however finely a rounded corner is drawn" {
   expect_same_board(rounded_rectangle(8), rounded_rectangle(90), each(0..10))
 }
