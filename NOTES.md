@@ -33,7 +33,8 @@
 - Each probe needs its own name, on one line. A field that the file shouldn't have is refused.
 - A board's shape and tilt don't depend on how many boards are made, or on the supports and probes,
   so two layouts with one seed are tried on the same boards.
-- `warp_um` is measured from the best-fitting plane, at about 40 steps across the board.
+- `warp_um` is measured from the plane that best fits the board's area, at about 40 steps across it.
+  So it doesn't matter how finely an arc is drawn, or where the slit to a hole runs.
 - Every tilt within the tolerance is equally likely.
 - The summary's table has only the probes that failed, with the most failures first.
 - A picture's colors and heavy contours follow the fixture's stroke. A probe with its own stroke is

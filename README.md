@@ -11,14 +11,14 @@ That saves board-0001.svg and board-0002.svg in out/boards, and prints:
 
     Board 1: 0 of 43 probes failed
     Board 2: 5 of 43 probes failed
-      TP11 bottomed out at -371 µm, 21 µm beyond its stroke
+      TP11 bottomed out at -364 µm, 14 µm beyond its stroke
       ...
 
     Boards: 2 (1 with failures)
     Failures: 5 (5 bottomed out, 0 lost)
 
     Probe  Bottomed out  Lost  Heights (µm)   Stroke (µm)
-    TP11              1     0   -371 to +99  -350 to +400
+    TP11              1     0   -364 to +97  -350 to +400
     ...
 
 `-n` is 100 by default, and `--seed N` gives other boards. **An earlier run's board-NNNN.svg files

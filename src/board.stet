@@ -2,7 +2,7 @@
 import random
 import ./contact { Contact, classify }
 import ./fixture { Allowance, Fixture, Probe }
-import ./outline { Spot }
+import ./outline { Spot, Survey }
 import ./tilt { Tilt, random_tilt }
 import ./warp { FreeShape, Plate, Warp, random_shape }
 
@@ -66,7 +66,7 @@ pub fn Batch.new(take fixture: Fixture, seed: u64) -> Batch {
 // Returns all that's random about a board: its shape before it's pinned, and its tilt. Each board
 // has its own random numbers, so it doesn't depend on how many others are made.
 fn arrival(
-  survey: [Spot],
+  survey: Survey,
   warp: Allowance,
   tilt: Allowance,
   seed: u64,
@@ -126,7 +126,7 @@ pub fn Batch.unrounded_height(self, board: Board, spot: Spot) -> F64 {
 
 // Returns the lowest and the highest height on a board, as found by a survey and by its probes.
 pub fn Batch.height_range(self, board: Board) -> (Int, Int) {
-  surveyed = @plate.survey.map(spot => {
+  surveyed = @plate.survey.spots.map(spot => {
     @unrounded_height(board, spot).round().to_int() else panic("heights are finite")
   })
 

@@ -145,21 +145,21 @@ test "the README's example prints what it always has" with scenarios {
   report = """
     Board 1: 0 of 43 probes failed
     Board 2: 5 of 43 probes failed
-      TP11 bottomed out at -371 µm, 21 µm beyond its stroke
-      TP15 bottomed out at -433 µm, 83 µm beyond its stroke
-      TP17 bottomed out at -375 µm, 25 µm beyond its stroke
-      TP18 bottomed out at -388 µm, 38 µm beyond its stroke
-      TP19 bottomed out at -371 µm, 21 µm beyond its stroke
+      TP11 bottomed out at -364 µm, 14 µm beyond its stroke
+      TP15 bottomed out at -424 µm, 74 µm beyond its stroke
+      TP17 bottomed out at -367 µm, 17 µm beyond its stroke
+      TP18 bottomed out at -381 µm, 31 µm beyond its stroke
+      TP19 bottomed out at -364 µm, 14 µm beyond its stroke
 
     Boards: 2 (1 with failures)
     Failures: 5 (5 bottomed out, 0 lost)
 
     Probe  Bottomed out  Lost  Heights (µm)   Stroke (µm)
-    TP11              1     0   -371 to +99  -350 to +400
-    TP15              1     0   -433 to +94  -350 to +400
-    TP17              1     0  -375 to +102  -350 to +400
-    TP18              1     0   -388 to +99  -350 to +400
-    TP19              1     0   -371 to +69  -350 to +400
+    TP11              1     0   -364 to +97  -350 to +400
+    TP15              1     0   -424 to +92  -350 to +400
+    TP17              1     0  -367 to +101  -350 to +400
+    TP18              1     0   -381 to +98  -350 to +400
+    TP19              1     0   -364 to +68  -350 to +400
 
     """
   with_tool(() => {
@@ -172,7 +172,7 @@ test "--seed chooses the boards, and its high bits count" with scenarios {
   with_tool(() => {
     expect run("warped.json -n 3 --seed 7").stdout.contains("""
       Board 3: 1 of 3 probes failed
-        GND lost at +179 µm, 79 µm beyond its stroke
+        GND lost at +178 µm, 78 µm beyond its stroke
       """)
     expect run("warped.json -n 3 --seed {7 + (u64(1) << each(16, 32, 63))}").stdout
       != run("warped.json -n 3 --seed 7").stdout

@@ -26,11 +26,13 @@ pub fn Spot.squared_distance(self, other: Spot) -> F64 {
   (@x - other.x) * (@x - other.x) + (@y - other.y) * (@y - other.y)
 }
 
-pub fn Bounds.spot(self, point: Point) -> Spot {
+pub fn Bounds.spot(self, point: Point) -> Spot { @spot_at(F64(point.x), F64(point.y)) }
+
+fn Bounds.spot_at(self, x: F64, y: F64) -> Spot {
   diagonal = F64(@width()).hypot(F64(@height()))
   Spot {
-    x: F64(2 * point.x - @left - @right) / (2.0 * diagonal),
-    y: F64(2 * point.y - @bottom - @top) / (2.0 * diagonal),
+    x: (2.0 * x - F64(@left + @right)) / (2.0 * diagonal),
+    y: (2.0 * y - F64(@bottom + @top)) / (2.0 * diagonal),
   }
 }
 
@@ -73,11 +75,20 @@ pub fn Outline.contains(self, point: Point) -> Bool {
   edges.any(edge => edge.contains(point)) or edges.count(edge => edge.is_right_of(point)) % 2 == 1
 }
 
+// Where to measure a surface over a board. `spots` are for finding its extremes, and `patches` are
+// for averaging it, since the spots crowd wherever the outline has many corners or a slit.
+pub data Survey { spots: List<Spot>, patches: List<Patch> }
+
+// A spot that stands for this much of the board, in square micrometres.
+pub data Patch { spot: Spot, area: F64 }
+
+pub fn Outline.survey(self) -> Survey { Survey { spots: @spots(), patches: @patches() } }
+
 const survey_steps = 40  // Across the whole board.
 
-// Returns spots all over the board and along its edges, for measuring a surface. Even the thinnest
-// board gets many, because of those on the edges.
-pub fn Outline.survey(self) -> List<Spot> {
+// Returns spots all over the board and along its edges. Even the thinnest board gets many, because
+// of those on the edges.
+fn Outline.spots(self) -> List<Spot> {
   var spots = List<Spot>()
   for edge in edges_of(@corners) {
     from = @bounds.spot(edge.from)
@@ -104,6 +115,47 @@ pub fn Outline.survey(self) -> List<Spot> {
   spots
 }
 
+const patch_steps = 10  // Across the whole board.
+
+// Sampling a step at these two shares of its length averages any cubic exactly (Gauss's rule).
+const gauss_shares = [0.5 - 0.5 / 3.0.sqrt(), 0.5 + 0.5 / 3.0.sqrt()]
+
+// In micrometres. Rounding can lose a sliver's width, and leave a board with no area to average.
+const least_width = 1e-6
+
+// Cuts the board into level strips with no corner inside them, and samples two rows of each.
+fn Outline.patches(self) -> List<Patch> {
+  steps = List.filled_by(patch_steps, i => @bounds.bottom + @bounds.height() * i / patch_steps)
+  var cuts = (steps + @corners.map(corner => Int(corner.y))).sorted()
+  cuts.dedup()
+
+  edges = edges_of(@corners).map(edge => edge.upward())
+  var patches = List<Patch>()
+  for i in 1..cuts.size {
+    (low, high) = (cuts[i - 1], cuts[i])
+    sides = edges.filter(edge => edge.from.y <= low and high <= edge.to.y)
+    for share in gauss_shares {
+      y = F64(low) + share * F64(high - low)
+      for ends in sides.map(edge => edge.x_at(y)).sorted_by(x => x).chunks(2) {
+        patches.append(@bounds.row_of_patches(ends[0], ends[1], y, F64(high - low) / 2.0))
+      }
+    }
+  }
+
+  patches
+}
+
+fn Bounds.row_of_patches(self, left: F64, right: F64, y: F64, height: F64) -> List<Patch> {
+  width = max(right - left, least_width)
+  steps = (width / F64(@width()) * F64(patch_steps)).ceil().to_int()
+    else panic("a row is no wider than the board")
+  step = width / F64(steps)
+  List.filled_by(2 * steps, i => {
+    x = left + step * (F64(i / 2) + gauss_shares[i % 2])
+    Patch { spot: @spot_at(x, y), area: step / 2.0 * height }
+  })
+}
+
 data Edge { from: Point, to: Point }
 
 fn edges_of(corners: [Point]) -> List<Edge> {
@@ -127,6 +179,11 @@ fn Edge.contains(self, point: Point) -> Bool {
 fn Edge.is_right_of(self, point: Point) -> Bool {
   (@from.y <= point.y < @to.y and @side(point) > 0)
     or (@to.y <= point.y < @from.y and @side(point) < 0)
+}
+
+// The edge mustn't be level.
+fn Edge.x_at(self, y: F64) -> F64 {
+  F64(@from.x) + F64(@to.x - @from.x) * (y - F64(@from.y)) / F64(@to.y - @from.y)
 }
 
 fn Edge.straddles(self, other: Edge) -> Bool { other.side(@from) * other.side(@to) < 0 }

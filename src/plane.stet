@@ -1,6 +1,6 @@
 // Flat surfaces, which may lean.
 import ./cholesky { Cholesky }
-import ./outline { Spot }
+import ./outline { Patch, Spot }
 
 pub data Plane { middle: F64 = 0.0, x_slope: F64 = 0.0, y_slope: F64 = 0.0 }
 
@@ -27,15 +27,16 @@ pub fn Plane.add(edit self, other: Plane, times: F64) {
 // A slight preference for a level plane, which settles the slope across a very thin board.
 const level_bias = 1e-12
 
-// Fits a plane by least squares.
-pub fn best_fit(spots: [Spot], heights: [F64]) -> Plane {
+// Fits a plane to a surface by least squares, over the area of the patches.
+pub fn best_fit(patches: [Patch], surface: fn(Spot) -> F64) -> Plane {
   var products = [[0.0; 3]; 3], moments = [0.0; 3]
-  for at, spot in spots {
-    terms = [1.0, spot.x, spot.y]
+  for patch in patches {
+    terms = [1.0, patch.spot.x, patch.spot.y]
+    height = surface(patch.spot)
     for i in 0..3 {
-      moments[i] += terms[i] * heights[at]
-      for j in 0..3 { products[i][j] += terms[i] * terms[j] }
-      products[i][i] += level_bias
+      moments[i] += patch.area * terms[i] * height
+      for j in 0..3 { products[i][j] += patch.area * terms[i] * terms[j] }
+      products[i][i] += patch.area * level_bias
     }
   }
 

@@ -4,7 +4,7 @@ import math { tau }
 import random
 import extra/perlin
 import ./fixture { Allowance }
-import ./outline { Bounds, Outline, Point, Spot }
+import ./outline { Bounds, Outline, Point, Spot, Survey }
 import ./plane { Plane, best_fit }
 import ./spline { Pins, Spline }
 
@@ -12,7 +12,7 @@ import ./spline { Pins, Spline }
 pub type Plate {
   bounds: Bounds,
   pub readonly supports: List<Point>,
-  pub readonly survey: List<Spot>,
+  pub readonly survey: Survey,
   pins: Pins,
 }
 
@@ -25,7 +25,7 @@ pub fn Plate.new(outline: Outline, supports: [Point]) -> Plate {
     bounds: outline.bounds,
     supports: copy supports,
     survey,
-    pins: Pins(supports.map(support => outline.bounds.spot(support)), survey),
+    pins: Pins(supports.map(support => outline.bounds.spot(support)), survey.spots),
   }
 }
 
@@ -88,13 +88,12 @@ fn Waves.height(self, spot: Spot) -> F64 {
 pub type FreeShape { waves: Waves, level: Plane, scale: F64 }
 
 // `amount` is the shape's warp, from the lowest spot of the survey to the highest.
-pub fn random_shape(survey: [Spot], amount: Allowance, edit rng: random.Rng) -> FreeShape {
+pub fn random_shape(survey: Survey, amount: Allowance, edit rng: random.Rng) -> FreeShape {
   waves = random_waves(edit rng)
-  heights = survey.map(spot => waves.height(spot))
-  level = best_fit(survey, heights)
+  level = best_fit(survey.patches, spot => waves.height(spot))
   var lowest = F64.infinity(), highest = -F64.infinity()
-  for i, spot in survey {
-    levelled = heights[i] - level.height(spot)
+  for spot in survey.spots {
+    levelled = waves.height(spot) - level.height(spot)
     lowest = min(lowest, levelled)
     highest = max(highest, levelled)
   }

@@ -77,6 +77,13 @@ test "the smallest and the thinnest boards still get a sensible warp" {
   expect warp.at(Point { x: far / 2, y: far / 2 }).abs() <= 2000
 }
 
+test "a sliver that's too thin for a float to measure still gets a sensible warp" {
+  far = 1_000_000_000
+  corners = [Point { x: 0, y: 0 }, Point { x: far, y: far - 1 }, Point { x: far - 1, y: far - 2 }]
+  warp = warp_of(Plate(Outline(corners), []), 1000, each(0..5))
+  for corner in corners { expect warp.at(corner).abs() <= 1000 }
+}
+
 // The slopes of the plane that fits best are zero just when the heights don't lean either way.
 test "warp is measured from the plane that fits best, however narrow the board is" {
   narrow = Outline(points([(0, 0), (600, 0), (600, 3), (0, 3)]))
@@ -85,8 +92,10 @@ test "warp is measured from the plane that fits best, however narrow the board i
   warp = warp_of(plate, 1000, each(0..10))
   corner = outline.bounds.spot(Point { x: outline.bounds.right, y: outline.bounds.top })
   var total = 0.0, x_lean = 0.0, y_lean = 0.0
-  for spot in plate.survey {
-    share = warp.unrounded(spot) / F64(plate.survey.size)
+  whole = plate.survey.patches.sum(patch => patch.area)
+  for patch in plate.survey.patches {
+    spot = patch.spot
+    share = warp.unrounded(spot) * patch.area / whole
     total += share
     x_lean += share * spot.x / corner.x
     y_lean += share * spot.y / corner.y
