@@ -129,6 +129,25 @@ test "a shorter run removes the last one's extra pictures, and nothing else" wit
   })
 }
 
+const drawing = `<svg xmlns="http://www.w3.org/2000/svg"><title>Board 4711, top side</title></svg>`
+
+test "a drawing that only has a picture's name isn't removed or replaced" with scenarios {
+  with_tool(() => {
+    path = each("pictures/board-4711.svg", "pictures/board-0001.svg")
+    write_file(path, drawing)
+    _ = run("flat.json -n 1")
+    expect read_file(path) == drawing
+  })
+}
+
+test "a fixture that has a picture's name isn't removed" with scenarios {
+  with_tool(() => {
+    write_file("pictures/board-0007.svg", flat_json)
+    _ = run("pictures/board-0007.svg -n 1")
+    expect read_file("pictures/board-0007.svg") == flat_json
+  })
+}
+
 test "a bad fixture leaves the last run's pictures alone" with scenarios {
   with_tool(() => {
     expect run("flat.json -n 1").exit_code == 0
