@@ -1,5 +1,7 @@
 // These tests run the real main on a simulated machine.
-import server/scenarios { CommandResult, main_host, read_file, run_command, write_file }
+import server/scenarios {
+  CommandResult, main_host, read_file, read_file_bytes, run_command, write_file,
+}
 import ./samples { fixture_json }
 
 // Every height is zero, so the strokes alone decide what happens.
@@ -145,6 +147,24 @@ test "a fixture that has a picture's name isn't removed" with scenarios {
     write_file("pictures/board-0007.svg", flat_json)
     _ = run("pictures/board-0007.svg -n 1")
     expect read_file("pictures/board-0007.svg") == flat_json
+  })
+}
+
+// The program wrote none of these, and each has something to lose.
+data OwnFile { number: u8, is_padded: Bool, first_byte: u8, rest: List<u8> }
+
+test "whatever a user keeps in the folder is still there after a run" (own: List<OwnFile>)
+    with scenarios {
+  files = Map.of(own, file => {
+    digits = (Int(file.number) % 5).zero_pad(if file.is_padded { 4 } else { 1 })
+    ("pictures/board-{digits}.svg", concat([[file.first_byte], file.rest]))
+  })
+
+  with_tool(() => {
+    expect run("flat.json -n 3").exit_code == 0
+    for path, contents in files { write_file(path, contents) }
+    _ = run("flat.json -n 2")
+    for path, contents in files { expect read_file_bytes(path) == contents }
   })
 }
 
