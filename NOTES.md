@@ -22,6 +22,7 @@
 4. No board is tilted by more than the fixture's tolerance.
 5. The summary counts as many failures as there are marks in the pictures.
 6. The same fixture and seed give the same boards, so I can run a result again.
+7. A run never removes or replaces a file of mine.
 
 ## Other rules
 - Positions are rounded to the nearest micrometre. No length may be over a kilometre either way.
@@ -40,4 +41,6 @@
 - A picture's colors and heavy contours follow the fixture's stroke. A probe with its own stroke is
   marked by its own, so its mark may disagree with the color behind it.
 - Where marks are crowded, only those with room get a name, worst first. Hovering names any probe.
+- A file counts as an earlier picture if it has a picture's name, and is empty or begins as one does.
+  So notes added further down a picture don't save it.
 - A run that stops early leaves the pictures that it had drawn, and prints no summary.

@@ -22,8 +22,9 @@ That saves board-0001.svg and board-0002.svg in out/boards, and prints:
     ...
 
 `-n` is 100 by default, and `--seed N` gives other boards. **An earlier run's board-NNNN.svg files
-in the folder are removed first.** The exit code is 0 whether or not probes fail, 2 for bad input,
-and 3 if a picture can't be saved.
+in the folder are removed first.** If anything else there has such a name, the run stops and changes
+nothing. The exit code is 0 whether or not probes fail, 2 for bad input, and 3 if the folder can't
+be used, or a picture or the report can't be written.
 
 ## The fixture file
 
@@ -65,8 +66,9 @@ Proved:
   summary. The summary's failures, and its counts of bottomed out and lost, equal the marks in
   those files. Its boards with failures are the files that have any mark. This rests on the check
   below, and doesn't cover another program, or another run, that changes the folder.
-- Before that, it removes each file in the folder that it takes for an earlier picture, and no
-  other. Which names it takes for pictures is only tested.
+- Before that, it removes each file in the folder that it takes for an earlier picture, by both its
+  name and its contents, and no other. Which names and contents it takes for a picture's is only
+  tested. A picture is saved only under a name that was just found to be free.
 
 Checked on every picture, before it's saved: its text has as many marks, in all and of each class,
 as the board has probes outside their strokes. If not, the run stops with no summary. It's proved

@@ -11,6 +11,28 @@ fn is_picture_name(name: Str) -> Bool {
   number >= 1 and name == picture_name(number)
 }
 
+// Every picture begins with this. If that changes, the earlier ones still have to be recognized.
+const opening = """
+  <svg xmlns="http://www.w3.org/2000/svg" viewBox="0 0 1100 740" width="1100" height="740">
+  <title>Board
+  """
+
+// Whether a run could have left this. A power cut can leave a picture empty.
+fn holds_picture(path: Path) -> Bool {
+  stat = io.stat_no_follow(path) else return false
+  if stat.kind is not :file { return false }
+  stat.size == 0 or io.open(path).read_exact(0, opening.size) == opening.bytes
+}
+
+// Something of the user's has a picture's name.
+pub type NotAPicture { name: Text }
+
+pub NotAPicture is Shown {
+  fn text(self) -> Text {
+    "{@name} in the folder isn't one of warpcheck's pictures; move it, or choose another --out"
+  }
+}
+
 // `pictures` has the contents of each file that this run has saved, from board 1 on.
 pub type Gallery {
   pub readonly folder: Path,
@@ -25,7 +47,7 @@ pub spec fn Gallery.count(self, text: Str) -> Int {
 }
 
 // Makes the folder, or clears it of an earlier run's pictures, whose marks this run's summary
-// wouldn't count.
+// wouldn't count. If anything else has a picture's name, it fails before it removes any.
 pub fn Gallery.new(folder: Path) -> Gallery {
   claim if succeeds { result.folder == folder and result.pictures.is_empty() }
 
@@ -43,8 +65,16 @@ pub fn Gallery.new(folder: Path) -> Gallery {
     any is_picture_name(name) returned true { removed == path_in(folder, name) }
   }
 
+  claim before io.remove(removed, _) { holds_picture(removed) returned true }
+
   io.make_folders(folder)
   found = io.list_names(folder)
+  for name in found {
+    if is_picture_name(name) and not holds_picture(path_in(folder, name)) {
+      fail NotAPicture { name }
+    }
+  }
+
   for at, name in found {
     invariant every earlier in found[..at] {
       if is_picture_name(earlier) { io.remove(path_in(folder, earlier)) returned _ }
@@ -60,12 +90,17 @@ pub fn Gallery.new(folder: Path) -> Gallery {
 pub fn Gallery.add(edit self, svg: Str) {
   claim @folder == old @folder
   claim if succeeds { @pictures == old @pictures + [svg] and io.save returned _ }
-  claim never uses files except [io.save]
+  claim never uses files except [files.read, io.save]
   claim before io.save(path, contents, _) {
     path == path_in(old @folder, picture_name(old @size + 1)) and contents == svg.bytes
   }
 
-  io.save(path_in(@folder, picture_name(@size + 1)), svg, durable: false)
+  claim before io.save(path, _, _) { last io.exists(path) returned false }
+
+  // The name can still be taken, by a new file, or by Board-0001.svg on a disk that ignores case.
+  name = picture_name(@size + 1)
+  if io.exists(path_in(@folder, name)) { fail NotAPicture { name } }
+  io.save(path_in(@folder, name), svg, durable: false)
   @size += 1
   @pictures = proof_only(@pictures + [svg])
 }

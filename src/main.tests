@@ -131,13 +131,19 @@ test "a shorter run removes the last one's extra pictures, and nothing else" wit
   })
 }
 
+fn not_a_picture(name: Str) -> CommandResult {
+  advice = "move it, or choose another --out"
+  stderr = "warpcheck: {name} in the folder isn't one of warpcheck's pictures; {advice}\n"
+  CommandResult { exit_code: 3, stderr }
+}
+
 const drawing = `<svg xmlns="http://www.w3.org/2000/svg"><title>Board 4711, top side</title></svg>`
 
 test "a drawing that only has a picture's name isn't removed or replaced" with scenarios {
   with_tool(() => {
     path = each("pictures/board-4711.svg", "pictures/board-0001.svg")
     write_file(path, drawing)
-    _ = run("flat.json -n 1")
+    expect run("flat.json -n 1") == not_a_picture(path.trim_prefix("pictures/"))
     expect read_file(path) == drawing
   })
 }
@@ -145,8 +151,26 @@ test "a drawing that only has a picture's name isn't removed or replaced" with s
 test "a fixture that has a picture's name isn't removed" with scenarios {
   with_tool(() => {
     write_file("pictures/board-0007.svg", flat_json)
-    _ = run("pictures/board-0007.svg -n 1")
+    expect run("pictures/board-0007.svg -n 1") == not_a_picture("board-0007.svg")
     expect read_file("pictures/board-0007.svg") == flat_json
+  })
+}
+
+test "a folder with a picture's name stops a run before it removes anything" with scenarios {
+  with_tool(() => {
+    expect run("flat.json -n 1").exit_code == 0
+    write_file("pictures/board-0002.svg/notes", "mine")
+    expect run("flat.json -n 1") == not_a_picture("board-0002.svg")
+    expect marked(picture_of(1)).size == 2
+  })
+}
+
+test "a picture that a power cut left empty or incomplete is still removed" with scenarios {
+  with_tool(() => {
+    expect run("flat.json -n 2").exit_code == 0
+    write_file("pictures/board-0002.svg", picture_of(2).bytes[..each(0, 512)])
+    expect run("flat.json -n 1").exit_code == 0
+    expect read_file("pictures/board-0002.svg") is none
   })
 }
 
