@@ -1,6 +1,6 @@
 // These tests run the real main on a simulated machine.
 import server/scenarios {
-  CommandResult, main_host, read_file, read_file_bytes, run_command, write_file,
+  CommandResult, check_concurrent, main_host, read_file, read_file_bytes, run_command, write_file,
 }
 import ./samples { fixture_json }
 
@@ -273,5 +273,16 @@ test "a run that fills the disk keeps its pictures so far, and has no summary" w
     expect result.stdout.count("Board ") == 2 and not result.stdout.contains("Failures:")
     expect (picture_of(1), picture_of(2)) == (first, second)
     expect read_file("pictures/board-0003.svg") is none
+  })
+}
+
+test "two runs at once on one folder end as if they had taken turns" with scenarios {
+  with_tool(() => {
+    expect run("flat.json -n 3").exit_code == 0
+    check_concurrent(
+      "flat.json -n 2 --out pictures",
+      "warped.json -n {each(1, 3)} --out pictures",
+      busy: ["another run"],
+    )
   })
 }
