@@ -23,7 +23,7 @@ That saves board-0001.svg and board-0002.svg in out/boards, and prints:
 
 `-n` is 100 by default, and `--seed N` gives other boards. **An earlier run's board-NNNN.svg files
 in the folder are removed first.** If anything else there has such a name, the run stops and changes
-nothing. The exit code is 0 whether or not probes fail, 2 for bad input, and 3 if the folder can't
+nothing. It does the same if another run is using the folder. The exit code is 0 whether or not probes fail, 2 for bad input, and 3 if the folder can't
 be used, or a picture or the report can't be written.
 
 ## The fixture file
@@ -65,7 +65,7 @@ Proved:
 - A run that finishes saves one picture for each board, under its own name, and then prints the
   summary. The summary's failures, and its counts of bottomed out and lost, equal the marks in
   those files. Its boards with failures are the files that have any mark. This rests on the check
-  below, and doesn't cover another program, or another run, that changes the folder.
+  below, and doesn't cover another program that changes the folder.
 - Before that, it removes each file in the folder that it takes for an earlier picture, by both its
   name and its contents, and no other. Which names and contents it takes for a picture's is only
   tested. A picture is saved only under a name that was just found to be free.
@@ -82,4 +82,5 @@ Only tested:
 - That a seed gives the heights that it gave before, including in the example above.
 - The rest of a picture: its outline, supports, contours, scale, caption and labels.
 - Each board's lines in the report, and the table of probes.
+- That a run keeps other runs out of its folder until it ends.
 - Reading the command line and the fixture, and refusing a bad one.

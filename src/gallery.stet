@@ -24,12 +24,15 @@ fn holds_picture(path: Path) -> Bool {
   stat.size == 0 or io.open(path).read_exact(0, opening.size) == opening.bytes
 }
 
-// Something of the user's has a picture's name.
-pub type NotAPicture { name: Text }
+pub type BadFolder = in_use | not_a_picture(name: Text)
 
-pub NotAPicture is Shown {
+pub BadFolder is Shown {
   fn text(self) -> Text {
-    "{@name} in the folder isn't one of warpcheck's pictures; move it, or choose another --out"
+    match self {
+      :in_use => "another run is using the folder; wait for it, or choose another --out"
+      :not_a_picture(name) =>
+        "{name} in the folder isn't one of warpcheck's pictures; move it, or choose another --out"
+    }
   }
 }
 
@@ -38,6 +41,7 @@ pub type Gallery {
   pub readonly folder: Path,
   pub readonly size: Int = 0,
   pub readonly pictures: ProofOnly<List<Text>> = proof_only([]),
+  lock: io.Lock,  // Keeps other runs out of the folder, for as long as the gallery lasts.
 }
   claim @size == @pictures.size
 
@@ -60,7 +64,7 @@ pub fn Gallery.new(folder: Path) -> Gallery {
     }
   }
 
-  claim never uses files except [files.read, io.make_folders, io.remove]
+  claim never uses files except [files.read, io.make_folders, io.lock, io.remove]
   claim before io.remove(removed, _) {
     any is_picture_name(name) returned true { removed == path_in(folder, name) }
   }
@@ -68,10 +72,11 @@ pub fn Gallery.new(folder: Path) -> Gallery {
   claim before io.remove(removed, _) { holds_picture(removed) returned true }
 
   io.make_folders(folder)
+  lock = io.lock("{folder}/", 0s) catch io.Error { reason: :busy, .. } { fail BadFolder.in_use }
   found = io.list_names(folder)
   for name in found {
     if is_picture_name(name) and not holds_picture(path_in(folder, name)) {
-      fail NotAPicture { name }
+      fail BadFolder.not_a_picture(name)
     }
   }
 
@@ -83,7 +88,7 @@ pub fn Gallery.new(folder: Path) -> Gallery {
     if is_picture_name(name) { io.remove(path_in(folder, name), durable: false) }
   }
 
-  Gallery { folder }
+  Gallery { folder, lock }
 }
 
 // Saves the next board's picture. It can be made again, so it needn't survive a power cut.
@@ -99,7 +104,7 @@ pub fn Gallery.add(edit self, svg: Str) {
 
   // The name can still be taken, by a new file, or by Board-0001.svg on a disk that ignores case.
   name = picture_name(@size + 1)
-  if io.exists(path_in(@folder, name)) { fail NotAPicture { name } }
+  if io.exists(path_in(@folder, name)) { fail BadFolder.not_a_picture(name) }
   io.save(path_in(@folder, name), svg, durable: false)
   @size += 1
   @pictures = proof_only(@pictures + [svg])

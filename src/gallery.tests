@@ -5,14 +5,14 @@ with Fs, Disk, FileInfo, FileControl = FakeDisk.new()
 test "a file that arrives during a run isn't replaced" {
   var gallery = Gallery("pictures")
   io.save("pictures/board-0001.svg", "mine")
-  expect gallery.add("picture") fails NotAPicture { name: "board-0001.svg" }
+  expect gallery.add("picture") fails :not_a_picture("board-0001.svg")
   expect io.read_text("pictures/board-0001.svg") == "mine"
 }
 
 test "a second run can't clear away the pictures of one that's under way" {
   var first = Gallery("pictures")
   first.add("{opening} 1")
-  _ = Gallery("pictures") catch _ {}
+  expect Gallery("pictures") fails :in_use
   first.add("{opening} 2")
   expect io.list_names("pictures") == ["board-0001.svg", "board-0002.svg"]
 }
