@@ -62,10 +62,11 @@ Proved:
 - A board's tilt, and its shape before it's pinned, depend only on the seed, its number, the
   outline, `warp_um` and `tilt_um`. So layouts with other supports or probes get the same boards.
   That the shape is as warped as `warp_um` says is only tested.
-- A run that finishes saves one picture for each board, under its own name, and then prints the
-  summary. The summary's failures, and its counts of bottomed out and lost, equal the marks in
+- A run that finishes saves the picture of each board in turn, under its own name, and then prints
+  the summary. The summary's failures, and its counts of bottomed out and lost, equal the marks in
   those files. Its boards with failures are the files that have any mark. This rests on the check
-  below, and doesn't cover another program that changes the folder.
+  below, and doesn't cover another program that changes the folder. Joining the folder and a name
+  into a path is only tested.
 - Before that, it removes each file in the folder that it takes for an earlier picture, by both its
   name and its contents, and no other. Which names and contents it takes for a picture's is only
   tested. A picture is saved only under a name that was just found to be free.

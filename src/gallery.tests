@@ -16,3 +16,10 @@ test "a second run can't clear away the pictures of one that's under way" {
   first.add("{opening} 2")
   expect io.list_names("pictures") == ["board-0001.svg", "board-0002.svg"]
 }
+
+test "each picture's path is its whole name, in the folder" (number: u32) {
+  name = picture_name(Int(number) + 1)
+  io.make_folders("out/boards")
+  io.save(path_in("out/boards", name), "picture")
+  expect io.list_names("out/boards") == [name]
+}

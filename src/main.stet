@@ -58,6 +58,11 @@ fn check_each(
 ) -> Summary {
   require gallery.size == 0
 
+  // The nth picture is of the nth board, so no board is left out or counted twice.
+  claim before Gallery.add(saved, svg) {
+    svg == picture.file_contents(batch, batch.board(saved.size + 1))
+  }
+
   claim if succeeds { Gallery.add.calls.size == count }
   claim if succeeds { gallery.size == count and agrees(result, gallery) }
   claim if succeeds {
