@@ -81,7 +81,7 @@ Only tested:
 - The bending. It's compared with a textbook thin-plate spline, to within a micrometre, on wide
   boards and narrow strips. Supports in a line, or almost in one, have tests of their own.
 - That a seed gives the heights that it gave before, including in the example above.
-- The rest of a picture: its outline, supports, contours, scale, caption and labels.
+- The rest of a picture: its outline, supports, contours, scale, key, caption and labels.
 - Each board's lines in the report, and the table of probes.
 - That a run keeps other runs out of its folder until it ends.
 - Reading the command line and the fixture, and refusing a bad one.

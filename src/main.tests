@@ -72,6 +72,13 @@ test "a seed repeats its boards, however many are made" with scenarios {
   })
 }
 
+test "a run makes 100 boards from seed 1, unless it's told otherwise" with scenarios {
+  with_tool(() => {
+    expect run("flat.json").stdout.contains("\nBoards: 100 (100 with failures)\n")
+    expect picture_of(100).contains(" seed 1<")
+  })
+}
+
 fn refusal(message: Str) -> CommandResult {
   CommandResult { exit_code: 2, stderr: "warpcheck: {message}\n" }
 }

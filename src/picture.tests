@@ -76,6 +76,41 @@ test "the scale runs from the board's lowest height to its highest" {
   expect ticks[ticks.size - 1].contains(">{report.signed(highest)}<")
 }
 
+// Returns the text between the first `start` and the next `end`.
+fn between(text: Str, start: Str, end: Str) -> Text {
+  rest = text.cut_text(start).1 else panic("there's no {start}")
+  "{rest.cut_text(end).0}"
+}
+
+test "the scale has the map's colors from the bottom up, each under its band's top height" {
+  svg = sample_picture()
+  map_colors = between(svg, "<g clip-path", "</g>")
+    .lines()
+    .map(line => { between(line.replace("'", `"`), ` fill="`, `"`) })
+
+  scale = between(svg, "Height (µm)", "</g>").lines()
+  swatches = scale.filter(line => line.starts_with("<rect"))
+  tops = swatches.map(line => between(line, ` y="`, `"`).to_int() else panic("y is whole"))
+  ticks = scale.filter(line => line.contains("H28"))
+  expect swatches.map(line => between(line, ` fill="`, `"`)) == map_colors
+  expect tops.reversed().is_sorted()
+  expect ticks[1..].map(line => between(line, "M0,", "H")) == tops.map(top => "{top}")
+}
+
+test "the key names each symbol" {
+  (class, words) =
+    each(("bottomed-out", "bottomed out"), ("lost", "lost"), ("touching", "touching"))
+  entry = between(key().xml(), "class=\"{class}\"", "</g>")
+  expect entry.ends_with(">{words}</text>")
+}
+
+test "each class of mark has the color of its own end of the stroke" {
+  (class, end) = each(("bottomed-out", "low"), ("lost", "high"))
+  svg = sample_picture()
+  expect between(svg, "\n.{class} \{ fill: ", " }")
+    == between(svg, ".stroke-{end} \{ stroke: ", ";")
+}
+
 test "where only four names fit, the mildest failure goes without" {
   source = `
     {
