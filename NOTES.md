@@ -10,7 +10,11 @@
 - **When are supports in a line?** When they miss it by no more than a hundredth of its length, and
   a hundredth of the board's reach from it: half a millimetre, down the middle of a 160 by 100 mm
   board. The board then bends to meet them. Just beyond that it leans instead, by up to about a
-  hundred times its warp, and most probes fail. Should such a layout be refused, or get a warning?
+  hundred times its warp, and most probes fail. With 750 µm of warp, a middle support that's 0.49 mm
+  out of line gives heights up to 0.7 mm, but 0.51 mm gives 62 mm, and 10 mm still gives 3.9 mm.
+  Should such a layout be refused, or get a warning? Today it gets neither.
+- **Are `TP1` and `TP1 `, with a space, two names?** They are here, since names are compared exactly,
+  and so the table can have two rows that look alike. They could be refused instead.
 - **How wavy is a real board?** The spec doesn't say. These mostly bow and twist, with a weak
   ripple about as long as the board. A local buckle between close supports isn't modelled.
   Failure rates depend on this choice, and it hasn't been compared with measured boards.
@@ -43,4 +47,5 @@
 - Where marks are crowded, only those with room get a name, worst first. Hovering names any probe.
 - A file counts as an earlier picture if it has a picture's name, and is empty or begins as one does.
   So notes added further down a picture don't save it.
-- A run that stops early leaves the pictures that it had drawn, and prints no summary.
+- A run that stops early leaves the pictures that it had drawn, and prints no summary. If it's
+  killed, it may also leave a hidden, half-saved file, which is safe to delete.

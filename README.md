@@ -77,7 +77,8 @@ that the drawing holds a mark for each failure, so this is there to catch a stra
 That the marks are valid SVG, in the right places and in front of the contours, is only tested.
 
 Only tested:
-- The size and smoothness of the warp, and that each tilt is equally likely.
+- The size and smoothness of the warp, the plane that it's measured from, and that each tilt is
+  equally likely.
 - The bending. It's compared with a textbook thin-plate spline, to within a micrometre, on wide
   boards and narrow strips. Supports in a line, or almost in one, have tests of their own.
 - That a seed gives the heights that it gave before, including in the example above.
