@@ -45,7 +45,7 @@
 - A picture's colors and heavy contours follow the fixture's stroke. A probe with its own stroke is
   marked by its own, so its mark may disagree with the color behind it.
 - Where marks are crowded, only those with room get a name, worst first. Hovering names any probe.
-- A file counts as an earlier picture if it has a picture's name, and is empty or begins as one does.
-  So notes added further down a picture don't save it.
+- A file counts as an earlier picture if it has a picture's name, and is empty or begins as one
+  does. So a picture that you've edited further down is still removed.
 - A run that stops early leaves the pictures that it had drawn, and prints no summary. If it's
   killed, it may also leave a hidden, half-saved file, which is safe to delete.

@@ -23,8 +23,9 @@ That saves board-0001.svg and board-0002.svg in out/boards, and prints:
 
 `-n` is 100 by default, and `--seed N` gives other boards. **An earlier run's board-NNNN.svg files
 in the folder are removed first.** If anything else there has such a name, the run stops and changes
-nothing. It does the same if another run is using the folder. The exit code is 0 whether or not probes fail, 2 for bad input, and 3 if the folder can't
-be used, or a picture or the report can't be written.
+nothing. It does the same if another run is using the folder. The exit code is 0 whether or not
+probes fail, 2 for bad input, and 3 if the folder can't be used, or a picture or the report can't be
+written.
 
 ## The fixture file
 
