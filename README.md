@@ -42,6 +42,9 @@ written.
     }
 
 - `outline_mm` has the board's corners in order, seen from above with y going up.
+- Each probe needs its own `name`. Names that differ only by white space at their ends, such as
+  "TP1" and "TP1 ", count as one, and the later probe is refused. Any other difference, such as case
+  or a space inside, makes two names, even if they look alike.
 - `stroke_um` has the lowest and the highest board height at which a probe works. Heights are whole
   micrometres above a flat, level board, and the probes press from below. So a probe is bottomed out
   below `low`, and lost above `high`. A probe may have its own stroke.

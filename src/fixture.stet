@@ -1,5 +1,6 @@
 // A test fixture and the board that it holds, read from the user's JSON file.
 import json { Json }
+import unicode
 import ./contact { Stroke }
 import ./outline { Coordinate, Outline, Point, max_length }
 
@@ -61,18 +62,20 @@ fn read_probes(entries: [ProbeEntry], outline: Outline, usual_stroke: Stroke) ->
     every probe in result { outline.bounds.contains(probe.at) }
   }
 
-  var probes = List<Probe>(), names = Set<Text>()
+  var probes = List<Probe>()
+  var names = Map<Text, Text>()  // Each name as it's written, under the name without its padding.
   for i, entry in entries {
     name = entry.name
     if name.is_blank() or name.char_list().any(char => char.is_unsafe_to_print()) {
       fail BadFixture { field: "probes[{i}].name", reason: "must be one line of printable text" }
     }
 
-    if names.has(name) {
-      fail BadFixture { field: "probes[{i}].name", reason: "another probe is named {name}" }
+    unpadded = unicode.trim(name)
+    if names.get(unpadded) is some(twin) {
+      fail BadFixture { field: "probes[{i}].name", reason: "another probe is named {twin}" }
     }
 
-    names.add(name)
+    names[unpadded] = name
     at = read_point_on(outline, entry.at_mm, "probes[{i}].at_mm")
     stroke = match entry.stroke_um {
       some(own) => read_stroke(own, "probes[{i}].stroke_um")

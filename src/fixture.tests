@@ -44,6 +44,33 @@ test "a mistake is refused, with the field that it's in" {
   expect complaint("900", each("-1", "1000000001")) == "warp_um: must be 0 to 1000000000"
 }
 
+// Unicode's White_Space, apart from the tabs and line breaks, which no name may hold.
+const spaces = " \u{a0}\u{1680}\u{2000}\u{2001}\u{2002}\u{2003}\u{2004}\u{2005}\u{2006}\u{2007}"
+  + "\u{2008}\u{2009}\u{200a}\u{202f}\u{205f}\u{3000}"
+
+test "names that differ only by padding are one name" {
+  space = each(spaces.char_list())
+  padded = each("TP1{space}", "{space}TP1", " {space}TP1{space}{space}")
+  expect complaint("GND", padded) == "probes[2].name: another probe is named TP1"
+  expect complaint("TP1", padded.replace("TP1", "GND"))
+    == "probes[2].name: another probe is named {padded.replace("TP1", "GND")}"
+  expect parse(fixture_json.replace("TP1", padded).replace("TP2", "TP1  ")) fails BadFixture {
+    field: "probes[1].name",
+    ..,
+  }
+}
+
+test "any other difference makes two names, and a name is kept as it's written" {
+  // Unicode doesn't call the zero-width U+200B and U+FEFF white space.
+  name = each("tp1", "TP 1", "TP\u{a0}1", "TP1\u{200b}", "\u{feff}TP1", " GND\u{a0}")
+  expect parse_changed("GND", name).probes[2].name == name
+}
+
+test "a tab or a line break is refused, even as padding" {
+  expect complaint("GND", each(`GND\t`, `\nGND`, "GND\u{85}", "GND\u{2028}"))
+    == "probes[2].name: must be one line of printable text"
+}
+
 test "a fraction of a micrometre, or a misspelled field, isn't passed over" {
   expect parse_changed("-200", "-200.5") fails BadFixture { field: "stroke_um.low", .. }
   expect parse_changed(`"stroke_um": {"low": -100`, `"stroke": {"low": -100`) fails BadFixture {

@@ -208,6 +208,55 @@ test "a bad fixture leaves the last run's pictures alone" with scenarios {
   })
 }
 
+test "a name that's another's but for padding exits with 2, and leaves the folder alone"
+    with scenarios {
+  (first, last) = each(("TP1", "TP1 "), ("\u{a0}GND", "GND"))
+  with_tool(() => {
+    write_file("twins.json", flat_json.replace("exact", first).replace("short", last))
+    expect run("flat.json -n 1").exit_code == 0
+    before = picture_of(1)
+    expect run("twins.json -n 2") == refusal("probes[2].name: another probe is named {first}")
+    expect picture_of(1) == before
+    expect read_file("pictures/board-0002.svg") is none
+  })
+}
+
+test "a padded name with no twin is printed as it's written" with scenarios {
+  source = `
+    {
+      "outline_mm": [[0, 0], [160, 0], [160, 100], [0, 100]],
+      "supports_mm": [[5, 5], [155, 5], [155, 95], [5, 95]],
+      "stroke_um": {"low": 1, "high": 400},
+      "warp_um": 0,
+      "tilt_um": 0,
+      "probes": [
+        {"name": "TP1 ", "at_mm": [20, 20]},
+        {"name": "tp1", "at_mm": [30, 20]},
+        {"name": "TP 1", "at_mm": [40, 20]}
+      ]
+    }
+    `
+  report = """
+    Board 1: 3 of 3 probes failed
+      TP1  bottomed out at 0 µm, 1 µm beyond its stroke
+      tp1 bottomed out at 0 µm, 1 µm beyond its stroke
+      TP 1 bottomed out at 0 µm, 1 µm beyond its stroke
+
+    Boards: 1 (1 with failures)
+    Failures: 3 (3 bottomed out, 0 lost)
+
+    Probe  Bottomed out  Lost  Heights (µm)  Stroke (µm)
+    TP1               1     0        0 to 0   +1 to +400
+    tp1               1     0        0 to 0   +1 to +400
+    TP 1              1     0        0 to 0   +1 to +400
+
+    """
+  with_tool(() => {
+    write_file("padded.json", source)
+    expect run("padded.json -n 1") == CommandResult { stdout: report }
+  })
+}
+
 const example_json: [u8] = embed "../examples/controller.json"
 
 // This was recorded from the program. If it changes, nobody can run an old result again.
