@@ -27,6 +27,12 @@ nothing. It does the same if another run is using the folder. The exit code is 0
 probes fail, 2 for bad input, and 3 if the folder can't be used, or a picture or the report can't be
 written.
 
+A board is *tipped* if any probe's height on it is further from zero than 3 × `warp_um` + `tilt_um`,
+whatever the strokes are. If any board is, the exit code is still 0, but the report ends like this:
+
+    Warning: the supports tip 2 of 4 boards, as far as +3534 µm (TP1 on board 4).
+    Supports that are nearly in a line, or close together, can do this. Spread them out.
+
 ## The fixture file
 
     {
@@ -54,6 +60,7 @@ written.
 - `tilt_um` is the most that tilt may raise or lower a corner of the rectangle around the board.
 
 The model leaves out gravity, the probes' own force, and the stiffness of the parts on the board.
+**The warp's shape hasn't been compared with measured boards, and failure rates depend on it.**
 
 ## What's proved, and what's tested
 

@@ -69,7 +69,7 @@ fn check_each(
     last Gallery.add(saved, _) returned _ and identical(saved, gallery)
   }
 
-  var summary = Summary()
+  var summary = Summary(batch.fixture)
   for done in 0..count {
     invariant Gallery.add.calls.size == done
     invariant gallery.size == done and agrees(summary, gallery)

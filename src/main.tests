@@ -342,3 +342,121 @@ test "two runs at once on one folder end as if they had taken turns" with scenar
     )
   })
 }
+
+// The middle support is 5 mm out of line.
+const near_line_json = `
+  {
+    "outline_mm": [[0, 0], [160, 0], [160, 100], [0, 100]],
+    "supports_mm": [[5, 50], [80, 55], [155, 50]],
+    "stroke_um": {"low": -350, "high": 400},
+    "warp_um": 750,
+    "tilt_um": 100,
+    "probes": [
+      {"name": "TP1", "at_mm": [40, 10]},
+      {"name": "TP2", "at_mm": [80, 50]},
+      {"name": "TP3", "at_mm": [120, 95]}
+    ]
+  }
+  `
+
+test "a report ends with a warning if the supports tip any board" with scenarios {
+  report = """
+    Board 1: 2 of 3 probes failed
+      TP1 lost at +1744 µm, 1344 µm beyond its stroke
+      TP3 bottomed out at -1980 µm, 1630 µm beyond its stroke
+    Board 2: 2 of 3 probes failed
+      TP1 bottomed out at -2436 µm, 2086 µm beyond its stroke
+      TP3 lost at +2853 µm, 2453 µm beyond its stroke
+    Board 3: 0 of 3 probes failed
+    Board 4: 2 of 3 probes failed
+      TP1 lost at +3534 µm, 3134 µm beyond its stroke
+      TP3 bottomed out at -3220 µm, 2870 µm beyond its stroke
+
+    Boards: 4 (3 with failures)
+    Failures: 6 (3 bottomed out, 3 lost)
+
+    Probe  Bottomed out  Lost    Heights (µm)   Stroke (µm)
+    TP1               1     2  -2436 to +3534  -350 to +400
+    TP3               2     1  -3220 to +2853  -350 to +400
+
+    Warning: the supports tip 2 of 4 boards, as far as +3534 µm (TP1 on board 4).
+    Supports that are nearly in a line, or close together, can do this. Spread them out.
+
+    """
+  with_tool(() => {
+    write_file("tipped.json", near_line_json)
+    expect run("tipped.json -n 4") == CommandResult { stdout: report }
+    expect [1, 2, 3, 4].map(number => marked(picture_of(number)).size) == [2, 2, 0, 2]
+  })
+}
+
+test "supports that count as in a line get no warning" with scenarios {
+  report = """
+    Board 1: 0 of 3 probes failed
+    Board 2: 0 of 3 probes failed
+
+    Boards: 2 (0 with failures)
+    Failures: 0 (0 bottomed out, 0 lost)
+
+    """
+  with_tool(() => {
+    write_file("line.json", near_line_json.replace("[80, 55]", "[80, 50.5]"))
+    expect run("line.json -n 2") == CommandResult { stdout: report }
+  })
+}
+
+// On board 1, TP1 is at +2350 µm, which is exactly the limit. No probe leaves this stroke.
+const at_limit_json = `
+  {
+    "outline_mm": [[0, 0], [160, 0], [160, 100], [0, 100]],
+    "supports_mm": [[5, 50], [80, 52], [155, 50]],
+    "stroke_um": {"low": -9000, "high": 9000},
+    "warp_um": 750,
+    "tilt_um": 100,
+    "probes": [{"name": "TP1", "at_mm": [80, 30.86]}]
+  }
+  `
+
+test "a height exactly at the limit gets no warning" with scenarios {
+  report = """
+    Board 1: 0 of 1 probe failed
+
+    Boards: 1 (0 with failures)
+    Failures: 0 (0 bottomed out, 0 lost)
+
+    """
+  with_tool(() => {
+    write_file("limit.json", at_limit_json)
+    expect run("limit.json -n 1") == CommandResult { stdout: report }
+  })
+}
+
+test "a board can be tipped with no failures, and a tie names the first probe" with scenarios {
+  tied = `}, {"name": "TP9", "at_mm": [80, 73.17]}, {"name": "TP2", "at_mm": [80, 73.17]}]`
+  report = """
+    Board 1: 0 of 3 probes failed
+
+    Boards: 1 (0 with failures)
+    Failures: 0 (0 bottomed out, 0 lost)
+
+    Warning: the supports tip 1 of 1 board, as far as -2351 µm (TP9 on board 1).
+    Supports that are nearly in a line, or close together, can do this. Spread them out.
+
+    """
+  with_tool(() => {
+    write_file("tied.json", at_limit_json.replace("}]", tied))
+    expect run("tied.json -n 1") == CommandResult { stdout: report }
+  })
+}
+
+test "a run that stops early has no warning, though it has tipped a board" with scenarios {
+  with_tool(() => {
+    write_file("tipped.json", near_line_json)
+    expect run("tipped.json -n 2").stdout.contains("Warning: the supports tip 1 of 2 boards")
+    main_host().edit_disk(disk => disk.free_bytes = 100)
+    result = run("tipped.json -n 4")
+    expect result.exit_code == 3
+    expect result.stdout.ends_with("TP3 lost at +2853 µm, 2453 µm beyond its stroke\n")
+    expect not result.stderr.contains("Warning")
+  })
+}

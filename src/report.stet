@@ -48,7 +48,7 @@ pub fn summary_lines(summary: Summary) -> Text {
 
     Boards: {summary.boards} ({summary.failed_boards} with failures)
     Failures: {summary.failures} ({bottomed_out} bottomed out, {lost} lost)
-    {worst_probes(summary.tallies)}
+    {worst_probes(summary.tallies)}{warning(summary)}
     """
 }
 
@@ -70,6 +70,19 @@ fn worst_probes(tallies: [Tally]) -> Text {
   }
 
   "\n{unicode.format_table(rows, [:left, :right, :right, :right, :right])}"
+}
+
+// Empty unless some board is tipped.
+fn warning(summary: Summary) -> Text {
+  peak = summary.tipping.furthest else return ""
+  tipped = "{summary.tipping.tipped_boards} of {summary.boards.with_noun("board")}"
+  furthest = "{signed(peak.height)} µm ({peak.probe_name} on board {peak.board})"
+  """
+
+    Warning: the supports tip {tipped}, as far as {furthest}.
+    Supports that are nearly in a line, or close together, can do this. Spread them out.
+
+    """
 }
 
 pub fn stroke_ends(stroke: Stroke) -> Text { "{signed(stroke.low)} to {signed(stroke.high)}" }

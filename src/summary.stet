@@ -1,6 +1,7 @@
 // Totals over all the boards of a run.
 import ./board { Board, Reading }
-import ./fixture { Probe }
+import ./fixture { Fixture, Probe }
+import ./tipping { Tipping }
 
 // What one probe found, over all the boards.
 pub data Tally { probe: Probe, lowest: Int, highest: Int, bottomed_out: Int = 0, lost: Int = 0 }
@@ -25,6 +26,7 @@ pub type Summary {
   pub readonly failed_boards: Int = 0,
   pub readonly failures: Int = 0,
   pub readonly tallies: List<Tally> = [],  // In the order of the fixture's probes.
+  pub readonly tipping: Tipping,
 }
   claim @boards >= 0 and (@boards > 0 or @tallies.is_empty())
 
@@ -35,14 +37,14 @@ pub spec fn Summary.bottomed_out(self) -> Int { @tallies.sum(tally => tally.bott
 
 pub spec fn Summary.lost(self) -> Int { @tallies.sum(tally => tally.lost) }
 
-pub fn Summary.new() -> Summary {
+pub fn Summary.new(fixture: Fixture) -> Summary {
   claim result.boards == 0 and result.failed_boards == 0 and result.failures == 0
   claim result.bottomed_out() == 0 and result.lost() == 0
 
-  Summary {}
+  Summary { tipping: Tipping(fixture) }
 }
 
-// All the boards must come from one fixture.
+// All the boards must come from the fixture that the summary was made for.
 pub fn Summary.add(edit self, board: Board) {
   claim @boards == old @boards + 1
   claim @failures == old @failures + board.failures().size
@@ -70,4 +72,5 @@ pub fn Summary.add(edit self, board: Board) {
   @boards += 1
   @failures += failures
   if failures > 0 { @failed_boards += 1 }
+  @tipping.add(board)
 }

@@ -5,7 +5,7 @@ import ./samples { fixture_json }
 test "each probe's tally matches its heights" (seed: u64) {
   batch = Batch(parse(fixture_json), seed)
   boards = List.filled_by(8, i => batch.board(i + 1))
-  var summary = Summary()
+  var summary = Summary(batch.fixture)
   for board in boards { summary.add(board) }
 
   expect summary.failures == summary.tallies.sum(tally => tally.failures())

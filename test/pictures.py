@@ -12,11 +12,11 @@ SVG = "{http://www.w3.org/2000/svg}"
 
 
 def run(fixture, boards):
-    """Checks that the marks match the summary, and returns the pictures and the failure count."""
+    """Checks the pictures against the report, and returns them and the failure count."""
     Path("fixture.json").write_text(json.dumps(fixture))
     command = [os.environ["PROGRAM"], "fixture.json", "--out", "out", "-n", str(boards)]
     report = subprocess.run(command, check=True, stdout=subprocess.PIPE, encoding="utf-8").stdout
-    pictures = [ElementTree.parse(path) for path in Path("out").iterdir()]
+    pictures = [ElementTree.parse(path) for path in sorted(Path("out").iterdir())]
     assert len(pictures) == boards
 
     def count(path):
@@ -27,7 +27,30 @@ def run(fixture, boards):
     lost = count(f"{marks}/{SVG}path[@class='lost']")
     assert f"\nFailures: {count(marks)} ({bottomed_out} bottomed out, {lost} lost)\n" in report
     assert count(marks) + count(f"{SVG}g[@class='probe']") == boards * len(fixture["probes"])
+    check_warning(report, fixture, pictures)
     return pictures, count(marks)
+
+
+def check_warning(report, fixture, pictures):
+    """The warning is the one that the heights in the pictures call for, if any."""
+    limit = 3 * fixture["warp_um"] + fixture["tilt_um"]
+    order = {probe["name"]: i for i, probe in enumerate(fixture["probes"])}
+    beyond = []
+    for board, picture in enumerate(pictures, 1):
+        for title in picture.findall(f"{SVG}g/{SVG}title"):
+            name, height = re.match(r"(\S+) .*? at ([-+]?\d+) ", title.text).groups()
+            if abs(int(height)) > limit:
+                beyond.append((board, name, int(height)))
+    if not beyond:
+        assert "Warning" not in report
+        return
+
+    board, name, height = min(beyond, key=lambda found: (-abs(found[2]), found[0], order[found[1]]))
+    tipped = len({found[0] for found in beyond})
+    assert report.splitlines()[-2] == (
+        f"Warning: the supports tip {tipped} of {len(pictures)} boards, "
+        f"as far as {height:+} µm ({name} on board {board})."
+    )
 
 
 def pairs(text):
@@ -85,6 +108,9 @@ ordinary = fixture(outline, lattice(2, 2, 160, 100), lattice(9, 7, 160, 100), -1
 pictures, failures = run(ordinary, 40)
 assert failures > 100
 assert sum(check_contours(picture, ordinary["stroke_um"]) for picture in pictures) > 1000
+
+# The same board, on supports that tip it about half the time.
+run({**ordinary, "supports_mm": [[5, 50], [80, 55], [155, 50]]}, 40)
 
 # A large round panel, where most probes fail.
 angles = [math.tau * i / 1000 for i in range(1000)]
