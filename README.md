@@ -81,6 +81,10 @@ Proved:
 - Before that, it removes each file in the folder that it takes for an earlier picture, by both its
   name and its contents, and no other. Which names and contents it takes for a picture's is only
   tested. A picture is saved only under a name that was just found to be free.
+- The summary ends with the warning exactly when some board of the run is tipped, and its count is
+  the number of tipped boards. The totals and the table come before it, whole, and the rules above
+  hold with or without it. The rest of its text, such as the height, probe and board that it names,
+  is only tested.
 
 Checked on every picture, before it's saved: its text has as many marks, in all and of each class,
 as the board has probes outside their strokes. If not, the run stops with no summary. It's proved
@@ -95,5 +99,6 @@ Only tested:
 - That a seed gives the heights that it gave before, including in the example above.
 - The rest of a picture: its outline, supports, contours, scale, key, caption and labels.
 - Each board's lines in the report, and the table of probes.
+- That a run that stops early prints no warning.
 - That a run keeps other runs out of its folder until it ends.
-- Reading the command line and the fixture, and refusing a bad one.
+- Reading the command line and the fixture, and refusing a bad one, including a repeated name.

@@ -7,6 +7,7 @@ import ./gallery { Gallery }
 import ./picture
 import ./report
 import ./summary { Summary }
+import ./tipping { is_tipped, limit_for }
 
 // Bends and tilts synthetic boards in a test fixture, and reports the probes that fail.
 data Options {
@@ -34,6 +35,11 @@ fn check_boards(batch: Batch, count: BoardCount, folder: Path) {
   // The summary waits for the last picture, and then counts the marks in all of those saved.
   claim before report.summary_lines(summary) {
     last Gallery.add(saved, _) returned _ and saved.size == count and agrees(summary, saved)
+  }
+
+  // Its warning counts the tipped boards, among all that were made.
+  claim before report.summary_lines(summary) {
+    summary.tipping.tipped_boards == tipped_among(batch, count)
   }
 
   claim if succeeds {
@@ -65,6 +71,7 @@ fn check_each(
 
   claim if succeeds { Gallery.add.calls.size == count }
   claim if succeeds { gallery.size == count and agrees(result, gallery) }
+  claim if succeeds { result.tipping.tipped_boards == tipped_among(batch, count) }
   claim if succeeds {
     last Gallery.add(saved, _) returned _ and identical(saved, gallery)
   }
@@ -73,6 +80,8 @@ fn check_each(
   for done in 0..count {
     invariant Gallery.add.calls.size == done
     invariant gallery.size == done and agrees(summary, gallery)
+    invariant summary.tipping.limit == limit_for(batch.fixture)
+    invariant summary.tipping.tipped_boards == tipped_among(batch, done)
     invariant if done > 0 {
       last Gallery.add(saved, _) returned _ and identical(saved, gallery)
     }
@@ -94,6 +103,11 @@ spec fn agrees(summary: Summary, gallery: Gallery) -> Bool {
     and summary.failures == gallery.count(picture.any_mark)
     and summary.bottomed_out() == gallery.count(picture.bottomed_out_mark)
     and summary.lost() == gallery.count(picture.lost_mark)
+}
+
+// How many of the batch's first `count` boards are tipped.
+spec fn tipped_among(batch: Batch, count: Int) -> Int {
+  range_list(0, count).count(i => is_tipped(batch.board(i + 1), limit_for(batch.fixture)))
 }
 
 fn complain(exit_code: u8, message: Str) -> u8 {

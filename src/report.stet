@@ -34,13 +34,17 @@ pub spec fn totals(
 }
 
 pub fn summary_lines(summary: Summary) -> Text {
-  claim totals(
-    summary.boards,
-    summary.failed_boards,
-    summary.failures,
-    summary.bottomed_out(),
-    summary.lost(),
-  ).is_prefix_of(result.bytes)
+  // The warning comes last, and leaves the rest as it would have been.
+  claim result.bytes
+    == totals(
+      summary.boards,
+      summary.failed_boards,
+      summary.failures,
+      summary.bottomed_out(),
+      summary.lost(),
+    )
+      + worst_probes(summary.tallies).bytes
+      + warning(summary).bytes
 
   bottomed_out = summary.tallies.sum(tally => tally.bottomed_out)
   lost = summary.tallies.sum(tally => tally.lost)
@@ -72,8 +76,13 @@ fn worst_probes(tallies: [Tally]) -> Text {
   "\n{unicode.format_table(rows, [:left, :right, :right, :right, :right])}"
 }
 
-// Empty unless some board is tipped.
 fn warning(summary: Summary) -> Text {
+  spec count = summary.tipping.tipped_boards
+  claim result.is_empty() == (count == 0)
+  claim if count > 0 {
+    "\nWarning: the supports tip {count} of ".bytes.is_prefix_of(result.bytes)
+  }
+
   peak = summary.tipping.furthest else return ""
   tipped = "{summary.tipping.tipped_boards} of {summary.boards.with_noun("board")}"
   furthest = "{signed(peak.height)} µm ({peak.probe_name} on board {peak.board})"

@@ -1,7 +1,7 @@
 // Totals over all the boards of a run.
 import ./board { Board, Reading }
 import ./fixture { Fixture, Probe }
-import ./tipping { Tipping }
+import ./tipping { Tipping, is_tipped, limit_for }
 
 // What one probe found, over all the boards.
 pub data Tally { probe: Probe, lowest: Int, highest: Int, bottomed_out: Int = 0, lost: Int = 0 }
@@ -40,6 +40,7 @@ pub spec fn Summary.lost(self) -> Int { @tallies.sum(tally => tally.lost) }
 pub fn Summary.new(fixture: Fixture) -> Summary {
   claim result.boards == 0 and result.failed_boards == 0 and result.failures == 0
   claim result.bottomed_out() == 0 and result.lost() == 0
+  claim result.tipping.limit == limit_for(fixture) and result.tipping.tipped_boards == 0
 
   Summary { tipping: Tipping(fixture) }
 }
@@ -51,6 +52,8 @@ pub fn Summary.add(edit self, board: Board) {
   claim @failed_boards == old @failed_boards + (if board.failures().is_empty() { 0 } else { 1 })
   claim @bottomed_out() == (old self).bottomed_out() + board.count(:bottomed_out)
   claim @lost() == (old self).lost() + board.count(:lost)
+  claim @tipping.limit == old @tipping.limit
+  claim @tipping.tipped_boards == old @tipping.tipped_boards + Int(is_tipped(board, @tipping.limit))
 
   if @boards == 0 {
     @tallies = board.readings.map(reading => {

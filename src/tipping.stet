@@ -10,13 +10,35 @@ pub type Tipping {
   pub readonly tipped_boards: Int = 0,
   pub readonly furthest: Peak? = none,  // Of the heights that are beyond the limit.
 }
+  claim @tipped_boards >= 0 and (@tipped_boards > 0) == (@furthest is not none)
+
+pub spec fn limit_for(fixture: Fixture) -> Int { 3 * fixture.warp + fixture.tilt }
+
+pub spec fn is_tipped(board: Board, limit: Int) -> Bool {
+  any reading in board.readings { reading.height > limit or reading.height < -limit }
+}
+
+spec fn Tipping.reaches(self, height: Int) -> Bool {
+  @furthest is some(peak) and max(peak.height, -peak.height) >= max(height, -height)
+}
 
 pub fn Tipping.new(fixture: Fixture) -> Tipping {
+  claim result.limit == limit_for(fixture) and result.tipped_boards == 0
+
   Tipping { limit: 3 * fixture.warp + fixture.tilt }
 }
 
 // A tie goes to the board that was added first, and then to its first probe.
 pub fn Tipping.add(edit self, board: Board) {
+  claim @limit == old @limit
+  claim @tipped_boards == old @tipped_boards + Int(is_tipped(board, @limit))
+
+  // The warning never understates how far a board is tipped.
+  claim if old @furthest is some(peak) { @reaches(peak.height) }
+  claim if is_tipped(board, @limit) {
+    every reading in board.readings { @reaches(reading.height) }
+  }
+
   reading = board.readings.max_by(each => each.height.abs()) else return
   if reading.height.abs() <= @limit { return }
 
