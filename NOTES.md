@@ -13,6 +13,10 @@ None.
 7. A run never removes or replaces a file of mine.
 8. The warning appears exactly when some board is tipped, and counts the tipped boards.
 9. The warning changes no height, class, count or mark.
+10. Every new support is on a site, clear of the other new ones too.
+11. The suggested layout is never worse than mine on the run's boards.
+12. If I append the new supports to my file and run without `--add-supports`, I get exactly the rest
+    of that report, and the same marks.
 
 ## Other rules
 - Positions are rounded to the nearest micrometre. No length may be over a kilometre either way.
@@ -56,3 +60,22 @@ None.
   does. So a picture that you've edited further down is still removed.
 - A run that stops early leaves the pictures that it had drawn, and prints no summary or warning.
   If it's killed, it may also leave a hidden, half-saved file, which is safe to delete.
+- `new_supports` is checked on every run, and used only with `--add-supports`. Its grid and clearance
+  are rounded like positions, and must then be positive. A grid may have up to 100,000 points in the
+  rectangle around the board, counting those on the rectangle's sides.
+- A keep-out follows the outline's rules, so it may have a hole, and sites in that hole. It may
+  overlap another, overhang the edge, or cover probes and given supports.
+- `--add-supports` is refused without `new_supports`, without probes, or with fewer than three
+  supports, and names the first of those that applies. Supports count as they're listed, even if
+  they're in one place or in a line.
+- Supports are added one at a time, at the site that gives the best layout, even if that's no gain.
+  Ties go to the larger margin, then the lower x, then the lower y. That stops after K, when no site
+  is left, or when no board fails or tips. The fewest of those first steps that give the best layout
+  are kept, and margin plays no part in that.
+- The fresh boards are only counted in their own line, so one that's tipped brings no warning. The
+  line has one form, even for one board: "Fresh boards 2 to 2". No number in the suggestion has a
+  comma.
+- A run takes its folder, and clears it, before it looks for supports. So a folder that can't be used
+  stops it at once, with nothing printed.
+- With `--add-supports`, the pictures have the keep-outs and the longer key even if no support is
+  added. A keep-out that overhangs is cut off short of the caption, the scale and the key.
