@@ -41,6 +41,8 @@ whatever the strokes are. If any board is, the exit code is still 0, but the rep
       "stroke_um": {"low": -350, "high": 400},
       "warp_um": 750,
       "tilt_um": 100,
+      "new_supports": {"grid_mm": 10, "clearance_mm": 6,
+        "keep_out_mm": [[[60, 40], [90, 40], [90, 60]]]},
       "probes": [
         {"name": "TP1", "at_mm": [80, 50]},
         {"name": "VBAT", "at_mm": [20, 12.5], "stroke_um": {"low": -500, "high": 600}}
@@ -58,6 +60,11 @@ whatever the strokes are. If any board is, the exit code is still 0, but the rep
   supports then pull it to zero where they hold it, and it bends between them as a thin plate does.
   Three supports only lean it, so three that are nearly in a line can tip it a long way.
 - `tilt_um` is the most that tilt may raise or lower a corner of the rectangle around the board.
+- `new_supports` is optional, and so are its keep-outs, which mark parts on the board. It says where
+  a support may be added. A *site* is a point on the board, outside every keep-out, whose x and y are
+  whole multiples of `grid_mm`. It's at least `clearance_mm` from every probe, every support, and
+  every edge of the outline or of a keep-out. The grid may have up to 100,000 points in the rectangle
+  around the board.
 
 The model leaves out gravity, the probes' own force, and the stiffness of the parts on the board.
 **The warp's shape hasn't been compared with measured boards, and failure rates depend on it.**

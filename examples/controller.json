@@ -4,6 +4,14 @@
   "stroke_um": {"low": -350, "high": 400},
   "warp_um": 750,
   "tilt_um": 100,
+  "new_supports": {
+    "grid_mm": 5,
+    "clearance_mm": 4,
+    "keep_out_mm": [
+      [[44, 31], [68, 31], [68, 55], [44, 55]],
+      [[12, 74], [30, 74], [30, 103], [12, 103]]
+    ]
+  },
   "probes": [
     {"name": "J1.1", "at_mm": [30, 7]},
     {"name": "J1.2", "at_mm": [35.08, 7]},

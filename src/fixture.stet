@@ -2,12 +2,17 @@
 import json { Json }
 import unicode
 import ./contact { Stroke }
-import ./outline { Coordinate, Outline, Point, max_length }
+import ./outline { Bounds, Coordinate, Length, Outline, Point, max_length }
 
 // In micrometres.
 pub type Allowance = Int where 0 <= it <= max_length
 
 pub data Probe { name: Text, at: Point, stroke: Stroke }
+
+// Where a new support may go. A keep-out marks a part on the board.
+pub data SiteRules { grid: Length, clearance: Length, keep_outs: List<Outline> }
+
+const max_grid_size = 100_000
 
 pub type Fixture {
   pub readonly outline: Outline,
@@ -16,6 +21,7 @@ pub type Fixture {
   pub readonly stroke: Stroke,  // The stroke of each probe that doesn't have its own.
   pub readonly warp: Allowance,
   pub readonly tilt: Allowance,
+  pub readonly site_rules: SiteRules?,
 }
   claim every probe in @probes { @outline.bounds.contains(probe.at) }
 
@@ -29,18 +35,20 @@ data FixtureFile is Json {
   stroke_um: StrokeEntry,
   warp_um: Allowance,
   tilt_um: Allowance,
+  new_supports: NewSupportsEntry?,
 }
 
 type Millimetres = (F64, F64)
 data ProbeEntry { name: Text, at_mm: Millimetres, stroke_um: StrokeEntry? }
 data StrokeEntry { low: Coordinate, high: Coordinate }
+data NewSupportsEntry { grid_mm: F64, clearance_mm: F64, keep_out_mm: List<List<Millimetres>> = [] }
 
 pub fn parse(source: [u8]) -> Fixture {
   file = json.decode_strict<FixtureFile>(source) catch e {
     fail BadFixture { field: e.path, reason: "{e.reason}" }
   }
 
-  outline = read_outline(file.outline_mm)
+  outline = read_outline(file.outline_mm, "outline_mm", "the board")
   stroke = read_stroke(file.stroke_um, "stroke_um")
   var supports = List<Point>()
   for i, position in file.supports_mm {
@@ -48,13 +56,30 @@ pub fn parse(source: [u8]) -> Fixture {
   }
 
   probes = read_probes(file.probes, outline, stroke)
-  Fixture { outline, supports, probes, stroke, warp: file.warp_um, tilt: file.tilt_um }
+  site_rules = file.new_supports.map(entry => read_site_rules(entry, outline.bounds))
+  Fixture { outline, supports, probes, stroke, warp: file.warp_um, tilt: file.tilt_um, site_rules }
 }
 
-fn read_outline(positions: [Millimetres]) -> Outline {
+fn read_outline(positions: [Millimetres], field: Str, shape: Str) -> Outline {
   var corners = List<Point>()
-  for i, position in positions { corners.push(read_point(position, "outline_mm[{i}]")) }
-  Outline(corners) catch e { fail BadFixture { field: "outline_mm", reason: e.message } }
+  for i, position in positions { corners.push(read_point(position, "{field}[{i}]")) }
+  Outline(corners) catch e { fail BadFixture { field, reason: e.message(shape) } }
+}
+
+fn read_site_rules(entry: NewSupportsEntry, bounds: Bounds) -> SiteRules {
+  grid = read_length(entry.grid_mm, "new_supports.grid_mm")
+  if bounds.grid_size(grid) > max_grid_size {
+    reason = "has over {max_grid_size.with_commas()} points in the rectangle around the board"
+    fail BadFixture { field: "new_supports.grid_mm", reason }
+  }
+
+  clearance = read_length(entry.clearance_mm, "new_supports.clearance_mm")
+  var keep_outs = List<Outline>()
+  for i, positions in entry.keep_out_mm {
+    keep_outs.push(read_outline(positions, "new_supports.keep_out_mm[{i}]", "the keep-out"))
+  }
+
+  SiteRules { grid, clearance, keep_outs }
 }
 
 fn read_probes(entries: [ProbeEntry], outline: Outline, usual_stroke: Stroke) -> List<Probe> {
@@ -105,8 +130,17 @@ fn read_point(position: Millimetres, field: Str) -> Point {
   Point { x: read_coordinate(position.0, field), y: read_coordinate(position.1, field) }
 }
 
-// CAD programs export more decimal places than matter, so this rounds to a micrometre.
 fn read_coordinate(millimetres: F64, field: Str) -> Coordinate {
-  (millimetres * 1000.0).round().to_int(-max_length, max_length)
+  micrometres(millimetres)
     else fail BadFixture { field, reason: "must be within 1,000,000 mm of the origin" }
+}
+
+fn read_length(millimetres: F64, field: Str) -> Length {
+  if micrometres(millimetres) is some(length) and length > 0 { return length }
+  fail BadFixture { field, reason: "must be 0.001 to 1,000,000 mm" }
+}
+
+// CAD programs export more decimal places than matter, so this rounds.
+fn micrometres(millimetres: F64) -> Coordinate? {
+  (millimetres * 1000.0).round().to_int(-max_length, max_length)
 }

@@ -1,4 +1,4 @@
-import ./samples { fixture_json, points, rectangle }
+import ./samples { fixture_json, points, rectangle, with_new_supports }
 
 fn parse_changed(before: Str, after: Str) -> Fixture { parse(fixture_json.replace(before, after)) }
 
@@ -79,8 +79,64 @@ test "a fraction of a micrometre, or a misspelled field, isn't passed over" {
   }
 }
 
+test "the rules for new supports are optional, and rounded like positions" {
+  expect parse(fixture_json).site_rules is none
+  expect parse(with_new_supports(`"grid_mm": 2.5396, "clearance_mm": 0.0005`)).site_rules
+    == SiteRules { grid: 2540, clearance: 1, keep_outs: [] }
+}
+
+// These overlap, overhang the edge, and cover a probe and a support.
+const with_keep_outs = `
+  "grid_mm": 10, "clearance_mm": 6,
+  "keep_out_mm": [[[-9, -9], [40, 0], [0, 40]], [[0, 0], [20, 0], [20, 20]]]
+  `
+
+test "a keep-out may lie anywhere" {
+  expect parse(with_new_supports(with_keep_outs)).site_rules?.keep_outs
+    == [Outline(points([(-9, -9), (40, 0), (0, 40)])), Outline(points([(0, 0), (20, 0), (20, 20)]))]
+}
+
+fn rules_complaint(before: Str, after: Str) -> Text {
+  _ = parse(with_new_supports(with_keep_outs.replace(before, after))) catch e {
+    return "{e.field}: {e.reason}"
+  }
+
+  "none"
+}
+
+test "a mistake in new_supports is refused, with the field that it's in" {
+  length = each("0", "0.0004", "-5", "1000000.001", "1e300")
+  expect rules_complaint("10", length) == "new_supports.grid_mm: must be 0.001 to 1,000,000 mm"
+  expect rules_complaint("6", length) == "new_supports.clearance_mm: must be 0.001 to 1,000,000 mm"
+  expect rules_complaint(`"clearance_mm": 6,`, "").starts_with("new_supports.clearance_mm: ")
+  expect rules_complaint("keep_out_mm", "keep_out").starts_with("new_supports.keep_out: ")
+}
+
+test "a keep-out has to follow the outline's rules" {
+  expect rules_complaint("[20, 20]", "[30, 0]")
+    .starts_with("new_supports.keep_out_mm[1]: needs an area")
+  expect rules_complaint("[20, 20]", "[0, 20], [20, 20]")
+    == "new_supports.keep_out_mm[1]: has edges that cross; list the corners in order around the keep-out"
+  expect rules_complaint("[0, 40]", "[0, 2e6]")
+    == "new_supports.keep_out_mm[0][2]: must be within 1,000,000 mm of the origin"
+}
+
+test "a grid may have 100,000 points around the board, and no more" {
+  fine = with_new_supports(`"grid_mm": 1, "clearance_mm": 1`)
+  expect parse(fine.replace("[160, 100]", "[399.999, 249]")) succeeds
+  expect parse(fine.replace("[160, 100]", "[400, 249]")) fails BadFixture {
+    field: "new_supports.grid_mm",
+    reason: "has over 100,000 points in the rectangle around the board",
+  }
+
+  finest = with_new_supports(`"grid_mm": 0.001, "clearance_mm": 1`)
+  expect parse(
+    finest.replace("[160, 100]", "[1e6, 1e6]").replace("[0, 0]", "[-1e6, -1e6]")
+  ) fails BadFixture { field: "new_supports.grid_mm", .. }
+}
+
 test "a damaged file is read or refused, and never panics" (position: u16, new_byte: u8?) {
-  var source = copy fixture_json.bytes
+  var source = concat([each(fixture_json, with_new_supports(with_keep_outs))])
   index = Int(position) % source.size
   if new_byte is some(byte) { source[index] = byte } else { source.truncate(index) }
   _ = parse(source) catch e {

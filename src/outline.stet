@@ -4,6 +4,7 @@
 pub const max_length = 1_000_000_000
 
 pub type Coordinate = Int where -max_length <= it <= max_length
+pub type Length = Int where 1 <= it <= max_length
 pub data Point { x: Coordinate, y: Coordinate }
 
 // The rectangle around a board.
@@ -16,6 +17,15 @@ pub fn Bounds.height(self) -> Int { @top - @bottom }
 
 pub fn Bounds.contains(self, point: Point) -> Bool {
   @left <= point.x <= @right and @bottom <= point.y <= @top
+}
+
+// How many points in the bounds have an x and a y that are whole multiples of `grid`.
+pub fn Bounds.grid_size(self, grid: Length) -> Int {
+  multiples(@left, @right, grid) * multiples(@bottom, @top, grid)
+}
+
+fn multiples(low: Coordinate, high: Coordinate, grid: Length) -> Int {
+  high.floor_div(grid) - low.ceil_div(grid) + 1
 }
 
 // A position for floating-point work. It's measured from the middle of the bounds, in units of
@@ -39,9 +49,14 @@ fn Bounds.spot_at(self, x: F64, y: F64) -> Spot {
 // A polygon whose edges don't cross. Its corners may go around in either direction.
 pub type Outline { pub readonly corners: List<Point>, pub readonly bounds: Bounds }
 
-pub table BadOutline | message: Str {
-  no_area            | "needs an area, with three corners that aren't in one line"
-  crossing           | "has edges that cross; list the corners in order around the board"
+pub type BadOutline = no_area | crossing
+
+// `shape` is what the corners were meant to go around.
+pub fn BadOutline.message(self, shape: Str) -> Text {
+  match self {
+    :no_area => "needs an area, with three corners that aren't in one line"
+    :crossing => "has edges that cross; list the corners in order around {shape}"
+  }
 }
 
 pub fn Outline.new(corners: [Point]) -> Outline {

@@ -30,6 +30,11 @@ pub const fixture_json = `
   }
   `
 
+// The same, with these members in its new_supports.
+pub fn with_new_supports(members: Str) -> Text {
+  fixture_json.replace(`"probes":`, "\"new_supports\": \{{members}}, \"probes\":")
+}
+
 // A fixture for a rectangular board. Positions are in millimetres, and heights in micrometres.
 pub data Layout {
   width: F64 = 160.0,
