@@ -7,6 +7,11 @@ pub type Coordinate = Int where -max_length <= it <= max_length
 pub type Length = Int where 1 <= it <= max_length
 pub data Point { x: Coordinate, y: Coordinate }
 
+// Exactly `clearance` apart will do.
+pub fn Point.is_clear_of(self, other: Point, clearance: Length) -> Bool {
+  (@x - other.x) * (@x - other.x) + (@y - other.y) * (@y - other.y) >= clearance * clearance
+}
+
 // The rectangle around a board.
 pub data Bounds { left: Coordinate, right: Coordinate, bottom: Coordinate, top: Coordinate }
   where left < right, bottom < top
@@ -22,6 +27,17 @@ pub fn Bounds.contains(self, point: Point) -> Bool {
 // How many points in the bounds have an x and a y that are whole multiples of `grid`.
 pub fn Bounds.grid_size(self, grid: Length) -> Int {
   multiples(@left, @right, grid) * multiples(@bottom, @top, grid)
+}
+
+// Returns the points that `grid_size` counts, in order of x and then of y.
+pub fn Bounds.grid_points(self, grid: Length) -> List<Point> {
+  rows = multiples(@bottom, @top, grid)
+  List.filled_by(@grid_size(grid), i => {
+    Point {
+      x: (@left.ceil_div(grid) + i / rows) * grid,
+      y: (@bottom.ceil_div(grid) + i % rows) * grid,
+    }
+  })
 }
 
 fn multiples(low: Coordinate, high: Coordinate, grid: Length) -> Int {
@@ -88,6 +104,11 @@ pub fn Outline.contains(self, point: Point) -> Bool {
   if not @bounds.contains(point) { return false }
   edges = edges_of(@corners)
   edges.any(edge => edge.contains(point)) or edges.count(edge => edge.is_right_of(point)) % 2 == 1
+}
+
+// Whether the point is at least `clearance` from every edge, on either side of it.
+pub fn Outline.edges_clear(self, point: Point, clearance: Length) -> Bool {
+  edges_of(@corners).all(edge => edge.is_clear_of(point, clearance))
 }
 
 // Where to measure a surface over a board. `spots` are for finding its extremes, and `patches` are
@@ -187,6 +208,18 @@ fn Edge.contains(self, point: Point) -> Bool {
   @side(point) == 0
     and min(@from.x, @to.x) <= point.x <= max(@from.x, @to.x)
     and min(@from.y, @to.y) <= point.y <= max(@from.y, @to.y)
+}
+
+fn Edge.is_clear_of(self, point: Point, clearance: Length) -> Bool {
+  (run, rise) = (@to.x - @from.x, @to.y - @from.y)
+  squared_length = run * run + rise * rise
+
+  // These are the point's distances along the edge and across it, times the edge's length.
+  along = run * (point.x - @from.x) + rise * (point.y - @from.y)
+  across = run * (point.y - @from.y) - rise * (point.x - @from.x)
+  if along <= 0 { return point.is_clear_of(@from, clearance) }
+  if along >= squared_length { return point.is_clear_of(@to, clearance) }
+  i128(across) * across >= i128(clearance * clearance) * squared_length
 }
 
 // Whether a ray going right from the point meets this edge. An edge has its lower end but not its
