@@ -2,7 +2,7 @@
 import random
 import ./contact { Contact, classify }
 import ./fixture { Allowance, Fixture, Probe }
-import ./outline { Spot, Survey }
+import ./outline { Point, Spot, Survey }
 import ./tilt { Tilt, random_tilt }
 import ./warp { FreeShape, Plate, Warp, random_shape }
 
@@ -61,6 +61,11 @@ pub type Batch { pub readonly fixture: Fixture, pub readonly seed: u64, plate: P
 pub fn Batch.new(take fixture: Fixture, seed: u64) -> Batch {
   plate = Plate(fixture.outline, fixture.supports)
   Batch { fixture, seed, plate }
+}
+
+// The same boards, on more supports.
+pub fn Batch.with_supports(self, added: [Point]) -> Batch {
+  Batch(@fixture.with_supports(added), @seed)
 }
 
 // Returns all that's random about a board: its shape before it's pinned, and its tilt. Each board

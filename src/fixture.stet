@@ -25,6 +25,11 @@ pub type Fixture {
 }
   claim every probe in @probes { @outline.bounds.contains(probe.at) }
 
+// The fixture that you'd get by appending these to the file's supports.
+pub fn Fixture.with_supports(self, added: [Point]) -> Fixture {
+  Fixture { ..self, supports: @supports + added }
+}
+
 // `field` is a path in the file, such as probes[2].name, and is empty for the whole file.
 pub data BadFixture { field: Text, reason: Text }
 

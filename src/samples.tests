@@ -43,6 +43,7 @@ pub data Layout {
   probes: List<(F64, F64)> = [],
   warp: Int = 1000,
   tilt: Int = 0,
+  new_supports: Text = "null",
 }
 
 pub fn Layout.fixture(self) -> Fixture {
@@ -55,6 +56,7 @@ pub fn Layout.fixture(self) -> Fixture {
       "stroke_um": \{"low": -200, "high": 300},
       "warp_um": {@warp},
       "tilt_um": {@tilt},
+      "new_supports": {@new_supports},
       "probes": [{probes.join(", ")}]
     }
     """)

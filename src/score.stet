@@ -9,6 +9,8 @@ pub data Score { tipped_boards: Int, failed_boards: Int, failures: Int, margin: 
 // The better layout has the lower rank. Margin plays no part in it.
 pub fn Score.rank(self) -> (Int, Int, Int) { (@tipped_boards, @failed_boards, @failures) }
 
+pub fn Score.is_flawless(self) -> Bool { @tipped_boards == 0 and @failed_boards == 0 }
+
 // How far the height is inside the stroke's nearer end. It's negative outside.
 pub fn margin(height: Int, stroke: Stroke) -> Int { min(height - stroke.low, stroke.high - height) }
 

@@ -1,0 +1,58 @@
+// Suggests where to add supports, one at a time.
+import ./board { Batch }
+import ./fixture { BadFixture, Fixture, SiteRules }
+import ./outline { Point }
+import ./score { Score, score }
+import ./sites { find_sites }
+
+pub type SupportCount = Int where 1 <= it <= 20
+
+// Asks for up to `most` new supports, in a fixture that has what that needs.
+pub type Request { pub readonly rules: SiteRules, pub readonly most: SupportCount }
+
+pub fn Request.new(fixture: Fixture, most: SupportCount) -> Request {
+  rules = fixture.site_rules
+    else fail BadFixture { field: "new_supports", reason: "is needed for --add-supports" }
+  if fixture.probes.is_empty() {
+    fail BadFixture { field: "probes", reason: "must have at least one for --add-supports" }
+  }
+
+  if fixture.supports.size < 3 {
+    fail BadFixture { field: "supports_mm", reason: "must have at least three for --add-supports" }
+  }
+
+  Request { rules, most }
+}
+
+// `score` is that of the layout with this support and those of the earlier steps.
+pub data Step { site: Point, score: Score }
+
+// `sites` is how many there were before any was taken.
+pub data Advice { sites: Int, as_given: Score, steps: List<Step> }
+
+pub fn Advice.new_supports(self) -> List<Point> { @steps.map(step => step.site) }
+
+// Judges layouts on the batch's first `count` boards.
+pub fn advise(given: Batch, count: Int, request: Request) -> Advice {
+  var sites = find_sites(given.fixture, request.rules)
+  var advice = Advice { sites: sites.size, as_given: score(given, count), steps: [] }
+  var best = advice.as_given, kept = 0
+  while advice.steps.size < request.most and not best.is_flawless() {
+    site = best_site(given.with_supports(advice.new_supports()), count, sites) else break
+    sites.retain(other => other.is_clear_of(site, request.rules.clearance))
+
+    // A step that's no gain is still taken, since it may lead to one.
+    reached = score(given.with_supports(advice.new_supports() + [site]), count)
+    advice.steps.push(Step { site, score: reached })
+    if reached.rank() < best.rank() { (best, kept) = (reached, advice.steps.size) }
+  }
+
+  advice.steps.truncate(kept)
+  advice
+}
+
+fn best_site(batch: Batch, count: Int, sites: [Point]) -> Point? {
+  scores = sites.map(site => score(batch.with_supports([site]), count))
+  steps = List.filled_by(sites.size, i => Step { site: sites[i], score: scores[i] })
+  steps.min_by(step => (step.score.rank(), -step.score.margin, step.site.x, step.site.y))?.site
+}

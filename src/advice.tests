@@ -1,0 +1,95 @@
+import ./samples { Layout, points }
+
+const corners = [(5.0, 5.0), (155.0, 5.0), (155.0, 95.0), (5.0, 95.0)]
+
+// It has six sites, at x = 40, 80 and 120 and y = 40 and 80.
+fn coarse(clearance: Int = 5) -> Layout {
+  Layout {
+    supports: copy corners[..],
+    probes: [(30.0, 50.0), (75.0, 8.0), (85.0, 70.0), (130.0, 15.0)],
+    warp: 2500,
+    tilt: 100,
+    new_supports: "\{\"grid_mm\": 40, \"clearance_mm\": {clearance}}",
+  }
+}
+
+fn advice_for(layout: Layout, seed: u64, count: Int, most: SupportCount) -> Advice {
+  fixture = layout.fixture()
+  advise(Batch(fixture, seed), count, Request(fixture, most))
+}
+
+test "a request needs new_supports, a probe and three supports" {
+  (layout, field) = each(
+    (Layout {}, "new_supports"),
+    (Layout { ..coarse(), probes: [], supports: [] }, "probes"),
+    (Layout { ..coarse(), supports: copy corners[..2] }, "supports_mm"),
+  )
+
+  expect Request(layout.fixture(), 1) fails BadFixture { field: refused, .. } and refused == field
+  expect Request(Layout { ..coarse(), supports: List.filled(3, corners[0]) }.fixture(), 1) succeeds
+}
+
+test "no support is added if no board fails, if there's no site, or if none helps" {
+  (layout, sites) = each(
+    (Layout { ..coarse(), warp: 10 }, 6),
+    (coarse(clearance: 60), 0),
+    (Layout { ..coarse(), warp: 0, tilt: 5000 }, 6),
+  )
+
+  advice = advice_for(layout, 1, 2, 20)
+  expect advice.sites == sites and advice.steps.is_empty()
+}
+
+test "a tie goes to the lower x, and then to the lower y" {
+  batch = Batch(Layout { ..coarse(), warp: 0 }.fixture(), 1)
+  expect best_site(batch, 2, points([(80, 20), (40, 80), (40, 40), (40, 60)]))
+    == points([(40, 40)])[0]
+}
+
+fn Layout.plus(self, site: Point) -> Layout {
+  Layout { ..self, supports: @supports + [(F64(site.x) / 1000.0, F64(site.y) / 1000.0)] }
+}
+
+fn counts(score: Score) -> List<Int> { [score.tipped_boards, score.failed_boards, score.failures] }
+
+// This follows the ticket's words. It writes a file for each layout, and finds its sites afresh.
+fn plain_advice(given: Layout, seed: u64, count: Int, most: Int) -> Advice {
+  rules = given.fixture().site_rules else panic("the layout has rules")
+  var layout = given, steps = List<Step>()
+  var scores: List<Score> = [score(Batch(given.fixture(), seed), count)]
+  for _ in 0..most {
+    sites = find_sites(layout.fixture(), rules)
+    if sites.is_empty() or counts(scores[steps.size]) == [0, 0, 0] { break }
+    step = sites
+      .map(site => Step { site, score: score(Batch(layout.plus(site).fixture(), seed), count) })
+      .sorted_by(each => counts(each.score) + [-each.score.margin, each.site.x, each.site.y])[0]
+    layout = layout.plus(step.site)
+    steps.push(step)
+    scores.push(step.score)
+  }
+
+  best = scores.map(each => counts(each)).sorted()[0]
+  kept = scores.find_where(each => counts(each) == best) else panic("the best is one of them")
+  Advice {
+    sites: find_sites(given.fixture(), rules).size,
+    as_given: scores[0],
+    steps: copy steps[..kept],
+  }
+}
+
+test "the advice is what trying each layout's own file gives" (seed: u64, shape: u8) {
+  layout = match shape % 3 {
+    0 => coarse()
+    1 => Layout { ..coarse(), supports: [(5.0, 50.0), (80.0, 53.0), (155.0, 50.0)] }
+
+    // Here each new support rules out the sites beside it.
+    else => Layout {
+      ..coarse(),
+      new_supports: `{"grid_mm": 32, "clearance_mm": 33}`,
+      probes: [(150.0, 50.0), (5.0, 50.0)],
+      height: 130.0,
+    }
+  }
+
+  expect advice_for(layout, seed, 2, 3) == plain_advice(layout, seed, 2, 3)
+}
