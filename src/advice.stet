@@ -27,8 +27,15 @@ pub fn Request.new(fixture: Fixture, most: SupportCount) -> Request {
 // `score` is that of the layout with this support and those of the earlier steps.
 pub data Step { site: Point, score: Score }
 
-// `sites` is how many there were before any was taken.
-pub data Advice { sites: Int, as_given: Score, steps: List<Step> }
+// How many of the boards from `first` to `last` fail. They had no part in choosing the supports.
+pub data FreshBoards { first: Int, last: Int, failed_as_given: Int, failed_as_advised: Int }
+
+pub data Advice {
+  sites: Int,  // How many there were before any was taken.
+  as_given: Score,
+  steps: List<Step>,
+  fresh: FreshBoards? = none,  // Only if there are steps.
+}
 
 pub fn Advice.new_supports(self) -> List<Point> { @steps.map(step => step.site) }
 
@@ -48,7 +55,20 @@ pub fn advise(given: Batch, count: Int, request: Request) -> Advice {
   }
 
   advice.steps.truncate(kept)
+  if kept > 0 {
+    advice.fresh = try_fresh_boards(given, count, advice.new_supports())
+  }
+
   advice
+}
+
+fn try_fresh_boards(given: Batch, count: Int, added: [Point]) -> FreshBoards {
+  FreshBoards {
+    first: count + 1,
+    last: 2 * count,
+    failed_as_given: score(given, count, skipped: count).failed_boards,
+    failed_as_advised: score(given.with_supports(added), count, skipped: count).failed_boards,
+  }
 }
 
 fn best_site(batch: Batch, count: Int, sites: [Point]) -> Point? {

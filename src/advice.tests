@@ -52,7 +52,12 @@ fn Layout.plus(self, site: Point) -> Layout {
 
 fn counts(score: Score) -> List<Int> { [score.tipped_boards, score.failed_boards, score.failures] }
 
-// This follows the ticket's words. It writes a file for each layout, and finds its sites afresh.
+fn failed_in_second_half(layout: Layout, seed: u64, half: Int) -> Int {
+  batch = Batch(layout.fixture(), seed)
+  score(batch, 2 * half).failed_boards - score(batch, half).failed_boards
+}
+
+// A slow model of the rules. It writes a file for each layout, and finds its sites afresh.
 fn plain_advice(given: Layout, seed: u64, count: Int, most: Int) -> Advice {
   rules = given.fixture().site_rules else panic("the layout has rules")
   var layout = given, steps = List<Step>()
@@ -70,10 +75,19 @@ fn plain_advice(given: Layout, seed: u64, count: Int, most: Int) -> Advice {
 
   best = scores.map(each => counts(each)).sorted()[0]
   kept = scores.find_where(each => counts(each) == best) else panic("the best is one of them")
+  suggested = Layout { ..given, supports: copy layout.supports[..given.supports.size + kept] }
+  fresh = FreshBoards {
+    first: count + 1,
+    last: count + count,
+    failed_as_given: failed_in_second_half(given, seed, count),
+    failed_as_advised: failed_in_second_half(suggested, seed, count),
+  }
+
   Advice {
     sites: find_sites(given.fixture(), rules).size,
     as_given: scores[0],
     steps: copy steps[..kept],
+    fresh: if kept == 0 { none } else { fresh },
   }
 }
 

@@ -1,8 +1,9 @@
 import cli
 import io
 import system
+import ./advice { Advice, Request, SupportCount, advise }
 import ./board { Batch }
-import ./fixture
+import ./fixture { BadFixture }
 import ./gallery { Gallery }
 import ./picture
 import ./report
@@ -11,25 +12,45 @@ import ./tipping { is_tipped, limit_for }
 
 // Bends and tilts synthetic boards in a test fixture, and reports the probes that fail.
 data Options {
-  fixture: cli.File,         // a JSON file that describes the board and the fixture
-  out: cli.File,             // the folder for the pictures, which replace any earlier run's
-  boards: BoardCount = 100,  // how many boards to make
-  seed: u64 = 1,             // another seed gives other boards
+  fixture: cli.File,            // a JSON file that describes the board and the fixture
+  out: cli.File,                // the folder for the pictures, which replace any earlier run's
+  boards: BoardCount = 100,     // how many boards to make
+  seed: u64 = 1,                // another seed gives other boards
+  add_supports: SupportCount?,  // suggest up to this many more supports, and report on that layout
 }
 
 Options is cli.Cli {
-  fixture as "FIXTURE", out as "-o --out FOLDER", boards as "-n --boards N", seed as "--seed N"
+  fixture as "FIXTURE",
+  out as "-o --out FOLDER",
+  boards as "-n --boards N",
+  seed as "--seed N",
+  add_supports as "--add-supports K"
 }
 
 type BoardCount = Int where it >= 1
 
 // Only check_boards changes any file, and it runs once, so its claims are about the whole run.
 claim never uses files except [files.read, check_boards]
-claim before check_boards(_, _, _) { check_boards never called }
+claim before check_boards(_, _, _, _) { check_boards never called }
 
-fn check_boards(batch: Batch, count: BoardCount, folder: Path) {
+fn check_boards(given: Batch, count: BoardCount, request: Request?, folder: Path) {
   claim never uses files except [Gallery.new, Gallery.add]
   claim Gallery.new.calls.size <= 1
+  claim if succeeds { Gallery.add.calls.size == count }
+
+  // A search can take a while, so a folder that can't be used has to stop the run before it.
+  var gallery = Gallery(folder)
+  if request is some(wanted) {
+    advice = advise(given, count, wanted)
+    report_on(given.with_supports(advice.new_supports()), count, advice, edit gallery)
+  } else {
+    report_on(given, count, none, edit gallery)
+  }
+}
+
+fn report_on(batch: Batch, count: BoardCount, advice: Advice?, edit gallery: Gallery) {
+  require gallery.size == 0
+
   claim if succeeds { Gallery.add.calls.size == count }
 
   // The summary waits for the last picture, and then counts the marks in all of those saved.
@@ -48,8 +69,8 @@ fn check_boards(batch: Batch, count: BoardCount, folder: Path) {
     }
   }
 
-  var gallery = Gallery(folder)
   io.with_stdout(print => {
+    if advice is some(suggested) { print(report.advice_lines(suggested)) }
     summary = check_each(batch, count, edit gallery, print)
     print(report.summary_lines(summary))
   })
@@ -114,15 +135,17 @@ fn complain(exit_code: u8, message: Str) -> u8 {
   io.report(exit_code, "warpcheck: {system.unquoted_line(message)}")
 }
 
+fn refuse(bad: BadFixture) -> u8 {
+  place = if bad.field.is_empty() { "the fixture" } else { bad.field }
+  complain(2, "{place}: {bad.reason}")
+}
+
 fn main() -> u8 {
   options = cli.read<Options>("warpcheck") catch e { return cli.report(e) }
   source = io.read(options.fixture.path()) catch e { return complain(2, "{e}") }
-  parsed = fixture.parse(source) catch e {
-    place = if e.field.is_empty() { "the fixture" } else { e.field }
-    return complain(2, "{place}: {e.reason}")
-  }
-
-  check_boards(Batch(parsed, options.seed), options.boards, options.out.path()) catch e {
+  parsed = fixture.parse(source) catch e { return refuse(e) }
+  request = options.add_supports.map(most => Request(parsed, most)) catch e { return refuse(e) }
+  check_boards(Batch(parsed, options.seed), options.boards, request, options.out.path()) catch e {
     return complain(3, "{e}")
   }
 

@@ -2,7 +2,7 @@
 import server/scenarios {
   CommandResult, check_concurrent, main_host, read_file, read_file_bytes, run_command, write_file,
 }
-import ./samples { fixture_json }
+import ./samples { fixture_json, with_new_supports }
 
 // Every height is zero, so the strokes alone decide what happens.
 const flat_json = `
@@ -458,5 +458,64 @@ test "a run that stops early has no warning, though it has tipped a board" with 
     expect result.exit_code == 3
     expect result.stdout.ends_with("TP3 lost at +2853 µm, 2453 µm beyond its stroke\n")
     expect not result.stderr.contains("Warning")
+  })
+}
+
+// Returns each mark in a board's picture, with its place and its symbol.
+fn marks_of(number: Int) -> Text {
+  picture_of(number).lines().filter(line => line.contains(`class="mark"`)).join("\n")
+}
+
+fn spacious_json() -> Text { with_new_supports(`"grid_mm": 32.5, "clearance_mm": 6`) }
+
+test "--add-supports is refused before the folder is touched" with scenarios {
+  with_tool(() => {
+    write_file("spacious.json", spacious_json())
+    write_file("two.json", spacious_json().replace(", [155, 95], [5, 95]", ""))
+    expect run("flat.json -n 1").exit_code == 0
+    before = picture_of(1)
+    expect run("warped.json --add-supports 1")
+      == refusal("new_supports: is needed for --add-supports")
+    expect run("two.json --add-supports 1")
+      == refusal("supports_mm: must have at least three for --add-supports")
+    expect run("spacious.json --add-supports {each(0, 21)}")
+      == refusal("--add-supports must be 1 to 20 (see --help)")
+    expect picture_of(1) == before
+  })
+}
+
+test "without --add-supports, new_supports is checked but changes nothing" with scenarios {
+  with_tool(() => {
+    keep_out = `"keep_out_mm": [[[60, 40], [90, 40], [90, 60]]]`
+    write_file("good.json", with_new_supports(`"grid_mm": 10, "clearance_mm": 6, ` + keep_out))
+    write_file("bad.json", with_new_supports(`"grid_mm": 10, "clearance_mm": 0`))
+    before = (run("warped.json -n 1"), picture_of(1))
+    expect (run("good.json -n 1"), picture_of(1)) == before
+    expect run("bad.json") == refusal("new_supports.clearance_mm: must be 0.001 to 1,000,000 mm")
+  })
+}
+
+test "no suggestion is printed if the folder can't be used" with scenarios {
+  with_tool(() => {
+    write_file("spacious.json", spacious_json())
+    write_file("pictures/board-0001.svg", drawing)
+    expect run("spacious.json -n 1 --add-supports 1") == not_a_picture("board-0001.svg")
+  })
+}
+
+test "appending the new supports gives the rest of the report, and the same marks" (seed: u16)
+    with scenarios {
+  with_tool(() => {
+    write_file("spacious.json", spacious_json())
+    report = run("spacious.json -n 2 --seed {seed} --add-supports 3").stdout
+    marks = (marks_of(1), marks_of(2))
+    expect read_file("spacious.json") == spacious_json()
+    expect read_file("pictures/board-0003.svg") is none
+
+    added = report.lines().filter_map(line => ", {(try line.strip_prefix("Add ")).cut(']').0}]")
+    write_file("mine.json", spacious_json().replace("[5, 95]", "[5, 95]{added.join("")}"))
+    rest = report.find_bytes("Board 1:") else panic("a report has boards")
+    expect run("mine.json -n 2 --seed {seed}") == CommandResult { stdout: report[rest..] }
+    expect (marks_of(1), marks_of(2)) == marks
   })
 }

@@ -1,8 +1,46 @@
 // The text that a run prints.
 import unicode
+import ./advice { Advice, FreshBoards }
 import ./board { Board, Reading }
 import ./contact { Stroke }
+import ./outline { Point }
+import ./score { Score }
 import ./summary { Summary, Tally }
+
+// How a report begins if it suggests supports.
+pub fn advice_lines(advice: Advice) -> Text {
+  var rows: List<List<Text>> = [
+    ["Supports", "Tipped boards", "Failed boards", "Failures", "Margin (µm)"],
+    score_row("As given", advice.as_given),
+  ]
+
+  for step in advice.steps {
+    rows.push(score_row("Add {position(step.site)}", step.score))
+  }
+
+  scores = unicode.format_table(rows, [:left, :right, :right, :right, :right])
+  "Sites: {advice.sites}\n\n{scores}\n{fresh_line(advice.fresh)}\n\n"
+}
+
+fn score_row(supports: Str, layout: Score) -> List<Text> {
+  counts = [layout.tipped_boards, layout.failed_boards, layout.failures].map(count => "{count}")
+  ["{supports}"] + counts + [signed(layout.margin)]
+}
+
+fn fresh_line(boards: FreshBoards?) -> Text {
+  fresh = boards else return "No support added."
+  "Fresh boards {fresh.first} to {fresh.last}: {fresh.failed_as_given} failed as given, "
+    + "{fresh.failed_as_advised} with the new supports."
+}
+
+type Millimetres = Decimal(3)
+
+// As it's written in a fixture file.
+fn position(point: Point) -> Text { "[{millimetres(point.x)}, {millimetres(point.y)}]" }
+
+fn millimetres(micrometres: Int) -> Text {
+  Millimetres.units(micrometres).text().without_trailing_zeros()
+}
 
 pub fn board_lines(board: Board) -> Text {
   var lines = "{headline(board)}\n"
