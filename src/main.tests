@@ -519,3 +519,289 @@ test "appending the new supports gives the rest of the report, and the same mark
     expect (marks_of(1), marks_of(2)) == marks
   })
 }
+
+fn expect_report(source: Str, options: Str, report: Str) {
+  with_tool(() => {
+    write_file("fixture.json", source)
+    expect run("fixture.json {options}") == CommandResult { stdout: report }
+  })
+}
+
+test "one support is suggested if that's enough, though three were allowed" with scenarios {
+  source = `
+    {
+      "outline_mm": [[0, 0], [160, 0], [160, 100], [0, 100]],
+      "supports_mm": [[5, 5], [155, 5], [155, 95], [5, 95]],
+      "stroke_um": {"low": -200, "high": 200},
+      "warp_um": 750,
+      "tilt_um": 50,
+      "probes": [
+        {"name": "TP1", "at_mm": [30, 50]},
+        {"name": "TP2", "at_mm": [70, 30]},
+        {"name": "TP3", "at_mm": [85, 70]},
+        {"name": "TP4", "at_mm": [130, 45]},
+        {"name": "TP5", "at_mm": [75, 8]}
+      ],
+      "new_supports": {"grid_mm": 10, "clearance_mm": 6}
+    }
+    `
+  report = """
+    Sites: 127
+
+    Supports      Tipped boards  Failed boards  Failures  Margin (µm)
+    As given                  0              3         4         -169
+    Add [40, 50]              0              0         0          +24
+
+    Fresh boards 5 to 8: 3 failed as given, 2 with the new supports.
+
+    Board 1: 0 of 5 probes failed
+    Board 2: 0 of 5 probes failed
+    Board 3: 0 of 5 probes failed
+    Board 4: 0 of 5 probes failed
+
+    Boards: 4 (0 with failures)
+    Failures: 0 (0 bottomed out, 0 lost)
+
+    """
+  expect_report(source, "-n 4 --add-supports 3", report)
+}
+
+test "new supports stay out of keep-outs, and may be at negative or fractional positions"
+    with scenarios {
+  source = `
+    {
+      "outline_mm": [[-80, -50], [80, -50], [80, 15], [30, 15], [30, 50], [-80, 50]],
+      "supports_mm": [[-75, -45], [75, -45], [75, 10], [25, 45], [-75, 45]],
+      "stroke_um": {"low": -150, "high": 150},
+      "warp_um": 750,
+      "tilt_um": 0,
+      "probes": [
+        {"name": "TP1", "at_mm": [-50, 0]},
+        {"name": "TP2", "at_mm": [-10, -20]},
+        {"name": "TP3", "at_mm": [0, 20]},
+        {"name": "TP4", "at_mm": [50, -10]}
+      ],
+      "new_supports": {"grid_mm": 12.5, "clearance_mm": 5, "keep_out_mm": [
+        [[-20, -32.5], [20, -32.5], [20, 7.5], [-20, 7.5]],
+        [[10, -60], [45, -60], [45, -20], [10, -20]]
+      ]}
+    }
+    `
+  report = """
+    Sites: 63
+
+    Supports          Tipped boards  Failed boards  Failures  Margin (µm)
+    As given                      0              4        14         -402
+    Add [0, 12.5]                 0              2         2          -86
+    Add [-50, -12.5]              0              0         0          +15
+
+    Fresh boards 5 to 8: 2 failed as given, 1 with the new supports.
+
+    Board 1: 0 of 4 probes failed
+    Board 2: 0 of 4 probes failed
+    Board 3: 0 of 4 probes failed
+    Board 4: 0 of 4 probes failed
+
+    Boards: 4 (0 with failures)
+    Failures: 0 (0 bottomed out, 0 lost)
+
+    """
+  expect_report(source, "-n 4 --seed 7 --add-supports 2", report)
+}
+
+test "a support is suggested for boards that tip, though none fail" with scenarios {
+  source = `
+    {
+      "outline_mm": [[0, 0], [160, 0], [160, 100], [0, 100]],
+      "supports_mm": [[5, 50], [80, 55], [155, 50]],
+      "stroke_um": {"low": -9000, "high": 9000},
+      "warp_um": 750,
+      "tilt_um": 100,
+      "probes": [
+        {"name": "TP1", "at_mm": [40, 10]},
+        {"name": "TP2", "at_mm": [80, 50]},
+        {"name": "TP3", "at_mm": [120, 95]}
+      ],
+      "new_supports": {"grid_mm": 20, "clearance_mm": 5}
+    }
+    `
+  report = """
+    Sites: 28
+
+    Supports      Tipped boards  Failed boards  Failures  Margin (µm)
+    As given                  2              0         0        +5466
+    Add [40, 40]              0              0         0        +8738
+
+    Fresh boards 5 to 8: 0 failed as given, 0 with the new supports.
+
+    Board 1: 0 of 3 probes failed
+    Board 2: 0 of 3 probes failed
+    Board 3: 0 of 3 probes failed
+    Board 4: 0 of 3 probes failed
+
+    Boards: 4 (0 with failures)
+    Failures: 0 (0 bottomed out, 0 lost)
+
+    """
+  expect_report(source, "-n 4 --add-supports 2", report)
+}
+
+test "a step that's no gain is kept if it leads to one" with scenarios {
+  source = `
+    {
+      "outline_mm": [[0, 0], [160, 0], [160, 100], [0, 100]],
+      "supports_mm": [[5, 5], [155, 5], [80, 95]],
+      "stroke_um": {"low": -60, "high": 100},
+      "warp_um": 750,
+      "tilt_um": 100,
+      "probes": [
+        {"name": "TP1", "at_mm": [23, 73]},
+        {"name": "TP2", "at_mm": [29, 51]},
+        {"name": "TP3", "at_mm": [154, 12]}
+      ],
+      "new_supports": {"grid_mm": 20, "clearance_mm": 20}
+    }
+    `
+  report = """
+    Sites: 20
+
+    Supports       Tipped boards  Failed boards  Failures  Margin (µm)
+    As given                   0              3         6         -215
+    Add [60, 80]               0              1         1          -71
+    Add [100, 80]              0              1         1           -3
+    Add [20, 20]               0              0         0            0
+
+    Fresh boards 4 to 6: 3 failed as given, 3 with the new supports.
+
+    Board 1: 0 of 3 probes failed
+    Board 2: 0 of 3 probes failed
+    Board 3: 0 of 3 probes failed
+
+    Boards: 3 (0 with failures)
+    Failures: 0 (0 bottomed out, 0 lost)
+
+    """
+  expect_report(source, "-n 3 --add-supports 5", report)
+}
+
+test "steps after the best layout are dropped" with scenarios {
+  source = `
+    {
+      "outline_mm": [[0, 0], [160, 0], [160, 100], [0, 100]],
+      "supports_mm": [[5, 5], [155, 5], [155, 95], [5, 95]],
+      "stroke_um": {"low": -100, "high": 60},
+      "warp_um": 750,
+      "tilt_um": 100,
+      "probes": [
+        {"name": "TP1", "at_mm": [127, 24]},
+        {"name": "TP2", "at_mm": [28, 13]},
+        {"name": "TP3", "at_mm": [10, 56]},
+        {"name": "TP4", "at_mm": [145, 42]},
+        {"name": "TP5", "at_mm": [20, 33]},
+        {"name": "TP6", "at_mm": [138, 73]}
+      ],
+      "new_supports": {"grid_mm": 20, "clearance_mm": 12}
+    }
+    `
+  report = """
+    Sites: 22
+
+    Supports       Tipped boards  Failed boards  Failures  Margin (µm)
+    As given                   0              3         7         -114
+    Add [100, 80]              0              1         2          -92
+
+    Fresh boards 4 to 6: 3 failed as given, 3 with the new supports.
+
+    Board 1: 0 of 6 probes failed
+    Board 2: 0 of 6 probes failed
+    Board 3: 2 of 6 probes failed
+      TP3 lost at +152 µm, 92 µm beyond its stroke
+      TP5 lost at +70 µm, 10 µm beyond its stroke
+
+    Boards: 3 (1 with failures)
+    Failures: 2 (0 bottomed out, 2 lost)
+
+    Probe  Bottomed out  Lost  Heights (µm)  Stroke (µm)
+    TP3               0     1   +22 to +152  -100 to +60
+    TP5               0     1     +4 to +70  -100 to +60
+
+    """
+  expect_report(source, "-n 3 --add-supports 5", report)
+}
+
+test "a probe on a support is judged by its tilt and its own stroke" with scenarios {
+  source = `
+    {
+      "outline_mm": [[0, 0], [160, 0], [160, 100], [0, 100]],
+      "supports_mm": [[5, 5], [155, 5], [155, 95], [5, 95]],
+      "stroke_um": {"low": -250, "high": 250},
+      "warp_um": 750,
+      "tilt_um": 50,
+      "probes": [
+        {"name": "TP1", "at_mm": [70, 30]},
+        {"name": "TP2", "at_mm": [85, 70]},
+        {"name": "GND", "at_mm": [5, 5], "stroke_um": {"low": -60, "high": 60}}
+      ],
+      "new_supports": {"grid_mm": 20, "clearance_mm": 5}
+    }
+    `
+  report = """
+    Sites: 28
+
+    Supports      Tipped boards  Failed boards  Failures  Margin (µm)
+    As given                  0              1         2         -119
+    Add [40, 20]              0              0         0          +17
+
+    Fresh boards 4 to 6: 3 failed as given, 0 with the new supports.
+
+    Board 1: 0 of 3 probes failed
+    Board 2: 0 of 3 probes failed
+    Board 3: 0 of 3 probes failed
+
+    Boards: 3 (0 with failures)
+    Failures: 0 (0 bottomed out, 0 lost)
+
+    """
+  expect_report(source, "-n 3 --add-supports 1", report)
+}
+
+test "no support is added if none would help" with scenarios {
+  source = `
+    {
+      "outline_mm": [[0, 0], [160, 0], [160, 100], [0, 100]],
+      "supports_mm": [[5, 5], [155, 5], [155, 95], [5, 95]],
+      "stroke_um": {"low": -50, "high": 50},
+      "warp_um": 0,
+      "tilt_um": 300,
+      "probes": [
+        {"name": "TP1", "at_mm": [30, 50]},
+        {"name": "TP2", "at_mm": [130, 45]}
+      ],
+      "new_supports": {"grid_mm": 40, "clearance_mm": 5}
+    }
+    `
+  report = """
+    Sites: 6
+
+    Supports  Tipped boards  Failed boards  Failures  Margin (µm)
+    As given              0              2         4          -38
+
+    No support added.
+
+    Board 1: 2 of 2 probes failed
+      TP1 bottomed out at -64 µm, 14 µm beyond its stroke
+      TP2 lost at +73 µm, 23 µm beyond its stroke
+    Board 2: 2 of 2 probes failed
+      TP1 lost at +88 µm, 38 µm beyond its stroke
+      TP2 bottomed out at -74 µm, 24 µm beyond its stroke
+
+    Boards: 2 (2 with failures)
+    Failures: 4 (2 bottomed out, 2 lost)
+
+    Probe  Bottomed out  Lost  Heights (µm)  Stroke (µm)
+    TP1               1     1    -64 to +88   -50 to +50
+    TP2               1     1    -74 to +73   -50 to +50
+
+    """
+  expect_report(source, "-n 2 --add-supports 2", report)
+}
