@@ -31,6 +31,7 @@ pub data Step { site: Point, score: Score }
 pub data FreshBoards { first: Int, last: Int, failed_as_given: Int, failed_as_advised: Int }
 
 pub data Advice {
+  rules: SiteRules,
   sites: Int,  // How many there were before any was taken.
   as_given: Score,
   steps: List<Step>,
@@ -41,12 +42,13 @@ pub fn Advice.new_supports(self) -> List<Point> { @steps.map(step => step.site) 
 
 // Judges layouts on the batch's first `count` boards.
 pub fn advise(given: Batch, count: Int, request: Request) -> Advice {
-  var sites = find_sites(given.fixture, request.rules)
-  var advice = Advice { sites: sites.size, as_given: score(given, count), steps: [] }
+  rules = request.rules
+  var sites = find_sites(given.fixture, rules)
+  var advice = Advice { rules, sites: sites.size, as_given: score(given, count), steps: [] }
   var best = advice.as_given, kept = 0
   while advice.steps.size < request.most and not best.is_flawless() {
     site = best_site(given.with_supports(advice.new_supports()), count, sites) else break
-    sites.retain(other => other.is_clear_of(site, request.rules.clearance))
+    sites.retain(other => other.is_clear_of(site, rules.clearance))
 
     // A step that's no gain is still taken, since it may lead to one.
     reached = score(given.with_supports(advice.new_supports() + [site]), count)

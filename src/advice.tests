@@ -84,6 +84,7 @@ fn plain_advice(given: Layout, seed: u64, count: Int, most: Int) -> Advice {
   }
 
   Advice {
+    rules,
     sites: find_sites(given.fixture(), rules).size,
     as_given: scores[0],
     steps: copy steps[..kept],

@@ -71,7 +71,7 @@ fn report_on(batch: Batch, count: BoardCount, advice: Advice?, edit gallery: Gal
 
   io.with_stdout(print => {
     if advice is some(suggested) { print(report.advice_lines(suggested)) }
-    summary = check_each(batch, count, edit gallery, print)
+    summary = check_each(batch, count, advice, edit gallery, print)
     print(report.summary_lines(summary))
   })
 }
@@ -80,6 +80,7 @@ fn report_on(batch: Batch, count: BoardCount, advice: Advice?, edit gallery: Gal
 fn check_each(
   batch: Batch,
   count: BoardCount,
+  advice: Advice?,
   edit gallery: Gallery,
   print: fn([u8]) fails io.Error,
 ) -> Summary {
@@ -87,7 +88,7 @@ fn check_each(
 
   // The nth picture is of the nth board, so no board is left out or counted twice.
   claim before Gallery.add(saved, svg) {
-    svg == picture.file_contents(batch, batch.board(saved.size + 1))
+    svg == picture.file_contents(batch, batch.board(saved.size + 1), advice)
   }
 
   claim if succeeds { Gallery.add.calls.size == count }
@@ -108,7 +109,7 @@ fn check_each(
     }
 
     board = batch.board(done + 1)
-    gallery.add(picture.file_contents(batch, board))
+    gallery.add(picture.file_contents(batch, board, advice))
     summary.add(board)
     print(report.board_lines(board))
   }

@@ -509,6 +509,9 @@ test "appending the new supports gives the rest of the report, and the same mark
     write_file("spacious.json", spacious_json())
     report = run("spacious.json -n 2 --seed {seed} --add-supports 3").stdout
     marks = (marks_of(1), marks_of(2))
+
+    // One is the key's.
+    expect picture_of(2).count(`class="new-support"`) == report.count("\nAdd ") + 1
     expect read_file("spacious.json") == spacious_json()
     expect read_file("pictures/board-0003.svg") is none
 

@@ -1,15 +1,18 @@
 // Draws one board as SVG, seen from above.
 import markup
+import ./advice { Advice }
 import ./bands { split_into_bands }
 import ./board { Batch, Board, Reading }
 import ./contact { Contact }
 import ./fixture { Fixture }
 import ./labels { Mark, place_labels }
+import ./outline { Outline }
 import ./relief
 import ./report
 import ./view { Pixel, View, closed_path, page_height, page_width }
 
 const style: Html = embed "picture_style.svg"
+const advice_style: Html = embed "advice_style.svg"
 
 // Each of these is in a picture once for each mark, or for each mark of one class. A probe's name
 // can't add one, since its < is escaped.
@@ -17,15 +20,16 @@ pub const any_mark = `<g class="mark"`
 pub const bottomed_out_mark = `</title><path class="bottomed-out"`
 pub const lost_mark = `</title><path class="lost"`
 
-// Returns the contents of a board's SVG file.
-pub fn file_contents(batch: Batch, board: Board) -> Text {
-  claim result == draw(batch, board).xml()
+// Returns the contents of a board's SVG file. If there's advice, the batch has to have its
+// supports.
+pub fn file_contents(batch: Batch, board: Board, advice: Advice? = none) -> Text {
+  claim result == draw(batch, board, advice).xml()
   claim result.count(any_mark) == board.failures().size
   claim result.count(bottomed_out_mark) == board.count(:bottomed_out)
   claim result.count(lost_mark) == board.count(:lost)
 
   // The proof of `draw` doesn't rule out a stray mark in the rest of the picture, or cover `xml`.
-  contents = draw(batch, board).xml()
+  contents = draw(batch, board, advice).xml()
   if contents.count(any_mark) != board.failures().size
       or contents.count(bottomed_out_mark) != board.count(:bottomed_out)
       or contents.count(lost_mark) != board.count(:lost) {
@@ -35,12 +39,12 @@ pub fn file_contents(batch: Batch, board: Board) -> Text {
   contents
 }
 
-fn draw(batch: Batch, board: Board) -> Html {
+fn draw(batch: Batch, board: Board, advice: Advice? = none) -> Html {
   // The marks are all there, whole and in order.
   claim result.text().bytes.contains(source_of(marks(board, View(batch.fixture.outline.bounds))))
 
   view = View(batch.fixture.outline.bounds)
-  surround(backdrop(batch, board, view), marks(board, view), overlay(board, view))
+  surround(backdrop(batch, board, advice, view), marks(board, view), overlay(board, advice, view))
 }
 
 spec fn source_of(elements: [Html]) -> [u8] { elements.flat_map(element => element.text().bytes) }
@@ -56,12 +60,21 @@ fn surround(take start: Html, elements: [Html], end: Html) -> Html {
 }
 
 // The start of the file, with all that's behind the marks.
-fn backdrop(batch: Batch, board: Board, view: View) -> Html {
+fn backdrop(batch: Batch, board: Board, advice: Advice?, view: View) -> Html {
   fixture = batch.fixture
   edge = closed_path(fixture.outline.corners.map(corner => view.pixel(corner)))
   (lowest, highest) = batch.height_range(board)
   bands = split_into_bands(lowest, highest, fixture.stroke)
-  supports = fixture.supports.map(support => support_symbol(view.pixel(support)))
+  parts: Html = if advice is some(given) { keep_outs(given.rules.keep_outs, view) } else { "" }
+  supports = fixture.supports.map(support => {
+    is_new = advice is some(given) and given.new_supports().has(support)
+    if is_new {
+      new_support_symbol(view.pixel(support))
+    } else {
+      support_symbol(view.pixel(support))
+    }
+  })
+
   touching = board.readings
     .filter(reading => reading.contact is :touching)
     .map(reading => probe("probe", reading, view))
@@ -76,7 +89,7 @@ fn backdrop(batch: Batch, board: Board, view: View) -> Html {
     <clipPath id="board"><path d="{edge}" clip-rule="evenodd"/></clipPath>
     <g clip-path="url(#board)">{relief.contour_map(batch, board, bands, view)}</g>
     {relief.scale(bands)}
-    <path class="edge" d="{edge}"/>
+    {parts}<path class="edge" d="{edge}"/>
     {supports}
     {touching}
 
@@ -84,11 +97,11 @@ fn backdrop(batch: Batch, board: Board, view: View) -> Html {
 }
 
 // The end of the file, with all that's in front of the marks.
-fn overlay(board: Board, view: View) -> Html {
+fn overlay(board: Board, advice: Advice?, view: View) -> Html {
   """
 
     {names(board, view)}
-    {key()}
+    {key(has_advice: advice is not none)}
     </svg>
 
     """
@@ -153,13 +166,50 @@ fn support_symbol(at: Pixel) -> Html {
     """
 }
 
-fn key() -> Html {
+fn new_support_symbol(at: Pixel) -> Html {
+  """
+    <g class="new-support" transform="translate({at.pair()})"><rect x="-8" y="-8" width="16" height="16"/><path d="M-5,0H5M0,-5V5"/></g>
+
+    """
+}
+
+// A keep-out may overhang the board by any amount, so they're cut off short of the page's text.
+fn keep_outs(parts: [Outline], view: View) -> Html {
+  shapes = parts.map(part => keep_out_symbol(part.corners.map(corner => view.pixel(corner))))
+  """
+    {advice_style}
+    <clipPath id="around-board"><rect x="16" y="90" width="908" height="604"/></clipPath>
+    <g clip-path="url(#around-board)">
+    {shapes}</g>
+
+    """
+}
+
+fn keep_out_symbol(corners: [Pixel]) -> Html {
+  """
+    <path class="keep-out" d="{closed_path(corners)}"/>
+
+    """
+}
+
+fn key(has_advice: Bool = false) -> Html {
+  more: Html = if has_advice { advice_key() } else { "" }
   """
     <g class="key" transform="translate(48,712)">
     <g>{symbol(:bottomed_out)}<text x="16" y="5">bottomed out</text></g>
     <g transform="translate(140,0)">{symbol(:lost)}<text x="16" y="5">lost</text></g>
     <g transform="translate(216,0)">{symbol(:touching)}<text x="12" y="5">touching</text></g>
     {support_symbol(Pixel { x: 326.0, y: 0.0 })}<text x="342" y="5">support</text>
-    </g>
+    {more}</g>
+    """
+}
+
+fn advice_key() -> Html {
+  swatch =
+    [(560.0, -8.0), (584.0, -8.0), (584.0, 8.0), (560.0, 8.0)].map(((x, y)) => Pixel { x, y })
+  """
+    {new_support_symbol(Pixel { x: 432.0, y: 0.0 })}<text x="448" y="5">new support</text>
+    {keep_out_symbol(swatch)}<text x="592" y="5">keep-out</text>
+
     """
 }

@@ -1,6 +1,8 @@
+import ./advice { Step }
 import ./board { Batch }
-import ./fixture { parse }
-import ./samples { fixture_json }
+import ./fixture { SiteRules, parse }
+import ./samples { fixture_json, points }
+import ./score { score }
 
 test "a probe is drawn at its place, with the symbol for its contact" {
   fixture = parse(fixture_json)
@@ -138,4 +140,41 @@ test "a probe's name can't pass for a mark" {
   batch = Batch(parse(fixture_json.replace(each("TP1", "GND"), name)), 7)
   contents = file_contents(batch, batch.board(3))
   expect [any_mark, bottomed_out_mark, lost_mark].map(mark => contents.count(mark)) == [1, 0, 1]
+}
+
+// The sample picture, with a keep-out over the probe that fails, and these new supports.
+fn advised_picture(added: [(Int, Int)]) -> Text {
+  batch = Batch(parse(fixture_json), 7).with_supports(points(added))
+  part = Outline(points([(80, 80), (120, 80), (120, 200)]))
+  advice = Advice {
+    rules: SiteRules { grid: 1000, clearance: 1000, keep_outs: [part] },
+    sites: 0,
+    as_given: score(batch, 1),
+    steps: points(added).map(site => Step { site, score: score(batch, 1) }),
+  }
+
+  file_contents(batch, batch.board(3), advice)
+}
+
+test "new supports have their own symbol, and keep-outs are drawn at their places" {
+  svg = advised_picture([(8, 10), (8, 20)])
+  expect places(svg, "support") == places(sample_picture(), "support")
+  expect places(svg, "new-support") == ["83,610", "83,556.3"]
+  expect svg.contains(`<path class="keep-out" d="M470,233.8 685,233.8 685,-411.3Z"/>`)
+}
+
+test "keep-outs and new supports are in front of the contours, and behind the marks" {
+  svg = advised_picture([(8, 10)])
+  starts = ["contour", "keep-out", "new-support", "probe", "mark"].map(class => {
+    svg.find_bytes("class=\"{class}\"") else panic("nothing is drawn as {class}")
+  })
+
+  expect starts.is_sorted()
+}
+
+test "the key has new supports and keep-outs just when there's advice, even to add none" {
+  (class, words) = each(("new-support", "new support"), ("keep-out", "keep-out"))
+  entries = between(advised_picture([]), `<g class="key"`, "</svg>")
+  expect between(entries, "class=\"{class}\"", "</text>").ends_with(">{words}")
+  expect not sample_picture().contains(class)
 }
