@@ -4,6 +4,7 @@ import ./fixture { BadFixture, Fixture, SiteRules }
 import ./outline { Point }
 import ./score { Score, score }
 import ./sites { find_sites }
+import ./trials { score_sites }
 
 pub type SupportCount = Int where 1 <= it <= 20
 
@@ -74,7 +75,7 @@ fn try_fresh_boards(given: Batch, count: Int, added: [Point]) -> FreshBoards {
 }
 
 fn best_site(batch: Batch, count: Int, sites: [Point]) -> Point? {
-  scores = sites.map(site => score(batch.with_supports([site]), count))
+  scores = score_sites(batch, count, sites)
   steps = List.filled_by(sites.size, i => Step { site: sites[i], score: scores[i] })
   steps.min_by(step => (step.score.rank(), -step.score.margin, step.site.x, step.site.y))?.site
 }

@@ -86,6 +86,30 @@ pub fn Spline.height(self, spot: Spot) -> F64 {
   total
 }
 
+// Each pin's deflection at each of some spots, which is the same for every spline on those pins.
+pub type Influence { spots: List<Spot>, by_pin: List<List<F64>> }
+
+pub fn Pins.influence(self, spots: [Spot]) -> Influence {
+  Influence {
+    spots: copy spots,
+    by_pin: @spots.map(pin => spots.map(spot => deflection(pin, spot))),
+  }
+}
+
+// Returns the height at each spot. It adds in the same order as `height`, so the two agree to the
+// last bit.
+pub fn Spline.heights(self, influence: Influence) -> List<F64> {
+  var totals = influence.spots.map(spot => @rest.height(spot))
+  for i, load in @loads { add_load(edit totals, load.force, influence.by_pin[i]) }
+  totals
+}
+
+simd fn add_load(edit totals: [F64], force: F64, deflections: [F64]) {
+  require totals.size == deflections.size
+
+  for i in 0..totals.size { totals[i] += force * deflections[i] }
+}
+
 // How far a unit force at `pin` moves the plate at `spot`. The bending is r² ln r.
 fn deflection(pin: Spot, spot: Spot) -> F64 {
   squared = pin.squared_distance(spot)

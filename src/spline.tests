@@ -42,3 +42,12 @@ test "the spline meets pins that are almost in a line" (cells: List<(i8, i8)>) {
     Spot { x: F64(along) / 370.0, y: F64(along) / 500.0 + width * F64(across) / 128.0 }
   }))
 }
+
+test "heights at many spots are the same as one at a time, to the last bit" (
+  cells: List<(i8, i8)>,
+) {
+  pins = Pins(cells.map(((x, y)) => Spot { x: F64(x) / 370.0, y: F64(y) / 370.0 }), plate)
+  spline = pins.fit(spot => hill(spot))
+  spots = List.filled_by(37, i => Spot { x: F64(i) / 100.0, y: F64(i % 5) / 20.0 })
+  expect spline.heights(pins.influence(spots)) == spots.map(spot => spline.height(spot))
+}

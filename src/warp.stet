@@ -6,7 +6,7 @@ import extra/perlin
 import ./fixture { Allowance }
 import ./outline { Bounds, Outline, Point, Spot, Survey }
 import ./plane { Plane, best_fit }
-import ./spline { Pins, Spline }
+import ./spline { Influence, Pins, Spline }
 
 // What every board in one fixture has in common, worked out once.
 pub type Plate {
@@ -27,6 +27,13 @@ pub fn Plate.new(outline: Outline, supports: [Point]) -> Plate {
     survey,
     pins: Pins(supports.map(support => outline.bounds.spot(support)), survey.spots),
   }
+}
+
+// This is quicker than making a new plate, since it keeps the survey.
+pub fn Plate.with_support(self, added: Point) -> Plate {
+  supports = @supports + [added]
+  pins = Pins(supports.map(support => @bounds.spot(support)), @survey.spots)
+  Plate { bounds: @bounds, supports, survey: @survey, pins }
 }
 
 // The warp of one board, once it's pinned.
@@ -50,10 +57,37 @@ pub fn Warp.at(self, point: Point) -> Int {
 
   // The spline only cancels the noise to within its rounding errors.
   if @supports.has(point) { return 0 }
-  @unrounded(@bounds.spot(point)).round().to_int() else panic("warp is finite")
+  rounded(@unrounded(@bounds.spot(point)))
 }
 
+fn rounded(warp: F64) -> Int { warp.round().to_int() else panic("warp is finite") }
+
 pub fn Warp.unrounded(self, spot: Spot) -> F64 { @free.height(spot) - @pull.height(spot) }
+
+// Measures many boards on one plate, at the same points.
+pub type Gauge { is_support: List<Bool>, influence: Influence }
+
+pub fn Plate.gauge(self, points: [Point]) -> Gauge {
+  Gauge {
+    is_support: points.map(point => @supports.has(point)),
+    influence: @pins.influence(points.map(point => @bounds.spot(point))),
+  }
+}
+
+// The board's heights before it's pinned, which are the same on any supports.
+pub fn Warp.free_heights(self, points: [Point]) -> List<F64> {
+  points.map(point => @free.height(@bounds.spot(point)))
+}
+
+// Returns exactly what `at` does for each of the gauge's points, given their free heights.
+pub fn Warp.at_each(self, gauge: Gauge, free_heights: [F64]) -> List<Int> {
+  pulls = @pull.heights(gauge.influence)
+  List.filled_by(pulls.size, i => if gauge.is_support[i] {
+    0
+  } else {
+    rounded(free_heights[i] - pulls[i])
+  })
+}
 
 // The noise's grid, in board diagonals. Real boards mostly bow and twist, and a patch that's
 // smaller than one wave does too.
