@@ -1,9 +1,9 @@
 // Suggests where to add supports, one at a time.
 import ./board { Batch }
 import ./fixture { BadFixture, Fixture, SiteRules }
-import ./outline { Point }
+import ./outline { Point, are_apart }
 import ./score { Score, score }
-import ./sites { find_sites }
+import ./sites { find_sites, is_site }
 import ./trials { score_sites }
 
 pub type SupportCount = Int where 1 <= it <= 20
@@ -41,13 +41,32 @@ pub data Advice {
 
 pub fn Advice.new_supports(self) -> List<Point> { @steps.map(step => step.site) }
 
+pub spec fn are_spread(steps: [Step], clearance: Int) -> Bool {
+  every i in 0..steps.size {
+    every j in 0..i { are_apart(steps[i].site, steps[j].site, clearance) }
+  }
+}
+
 // Judges layouts on the batch's first `count` boards.
 pub fn advise(given: Batch, count: Int, request: Request) -> Advice {
+  claim result.steps.size <= request.most
+  claim every step in result.steps { is_site(step.site, given.fixture, request.rules) }
+  claim are_spread(result.steps, request.rules.clearance)
+
   rules = request.rules
   var sites = find_sites(given.fixture, rules)
   var advice = Advice { rules, sites: sites.size, as_given: score(given, count), steps: [] }
   var best = advice.as_given, kept = 0
   while advice.steps.size < request.most and not best.is_flawless() {
+    invariant kept <= advice.steps.size <= request.most
+    invariant every site in sites { is_site(site, given.fixture, rules) }
+    invariant every step in advice.steps { is_site(step.site, given.fixture, rules) }
+    invariant every site in sites {
+      every step in advice.steps { are_apart(site, step.site, rules.clearance) }
+    }
+
+    invariant are_spread(advice.steps, rules.clearance)
+
     site = best_site(given.with_supports(advice.new_supports()), count, sites) else break
     sites.retain(other => other.is_clear_of(site, rules.clearance))
 
@@ -75,6 +94,9 @@ fn try_fresh_boards(given: Batch, count: Int, added: [Point]) -> FreshBoards {
 }
 
 fn best_site(batch: Batch, count: Int, sites: [Point]) -> Point? {
+  claim (result is none) == sites.is_empty()
+  claim if result is some(site) { sites.has(site) }
+
   scores = score_sites(batch, count, sites)
   steps = List.filled_by(sites.size, i => Step { site: sites[i], score: scores[i] })
   steps.min_by(step => (step.score.rank(), -step.score.margin, step.site.x, step.site.y))?.site

@@ -7,8 +7,16 @@ pub type Coordinate = Int where -max_length <= it <= max_length
 pub type Length = Int where 1 <= it <= max_length
 pub data Point { x: Coordinate, y: Coordinate }
 
+pub spec fn are_apart(one: Point, other: Point, distance: Int) -> Bool {
+  square(one.x - other.x) + square(one.y - other.y) >= square(distance)
+}
+
+spec fn square(number: Int) -> Int { number * number }
+
 // Exactly `clearance` apart will do.
 pub fn Point.is_clear_of(self, other: Point, clearance: Length) -> Bool {
+  claim result == are_apart(self, other, clearance)
+
   (@x - other.x) * (@x - other.x) + (@y - other.y) * (@y - other.y) >= clearance * clearance
 }
 
@@ -31,6 +39,8 @@ pub fn Bounds.grid_size(self, grid: Length) -> Int {
 
 // Returns the points that `grid_size` counts, in order of x and then of y.
 pub fn Bounds.grid_points(self, grid: Length) -> List<Point> {
+  claim every point in result { point.x % grid == 0 and point.y % grid == 0 }
+
   rows = multiples(@bottom, @top, grid)
   List.filled_by(@grid_size(grid), i => {
     Point {
@@ -210,7 +220,24 @@ fn Edge.contains(self, point: Point) -> Bool {
     and min(@from.y, @to.y) <= point.y <= max(@from.y, @to.y)
 }
 
+// Whether the place that's `part / whole` of the way along the edge is that far from the point.
+spec fn Edge.is_apart_at(self, part: Int, whole: Int, point: Point, distance: Int) -> Bool {
+  square(whole * (point.x - @from.x) - part * (@to.x - @from.x))
+      + square(whole * (point.y - @from.y) - part * (@to.y - @from.y))
+    >= square(whole * distance)
+}
+
 fn Edge.is_clear_of(self, point: Point, clearance: Length) -> Bool {
+  // No place along the edge is any nearer.
+  claim every part: Int, whole: Int {
+    if result and 0 <= part <= whole { @is_apart_at(part, whole, point, clearance) }
+  } by {
+    (run, rise) = (@to.x - @from.x, @to.y - @from.y)
+    beyond_an_end(point.x - @from.x, point.y - @from.y, run, rise, part, whole, clearance)
+    beyond_an_end(point.x - @to.x, point.y - @to.y, -run, -rise, whole - part, whole, clearance)
+    beside_a_line(point.x - @from.x, point.y - @from.y, run, rise, part, whole, clearance)
+  }
+
   (run, rise) = (@to.x - @from.x, @to.y - @from.y)
   squared_length = run * run + rise * rise
 
@@ -220,6 +247,37 @@ fn Edge.is_clear_of(self, point: Point, clearance: Length) -> Bool {
   if along <= 0 { return point.is_clear_of(@from, clearance) }
   if along >= squared_length { return point.is_clear_of(@to, clearance) }
   i128(across) * across >= i128(clearance * clearance) * squared_length
+}
+
+// In these two, an edge goes from the origin by `run` and `rise`, and the point is at `x` and `y`.
+proof fn beyond_an_end(x: Int, y: Int, run: Int, rise: Int, part: Int, whole: Int, gap: Int) {
+  claim if 0 <= part <= whole and run * x + rise * y <= 0 and square(x) + square(y) >= square(gap) {
+    square(whole * x - part * run) + square(whole * y - part * rise) >= square(whole * gap)
+  }
+
+  along = run * x + rise * y
+  reach = square(x) + square(y)
+  prove square(whole * x - part * run) + square(whole * y - part * rise)
+    == square(whole) * reach - 2 * (whole * part) * along + square(part * run) + square(part * rise)
+  prove if 0 <= part <= whole and along <= 0 { (whole * part) * along <= 0 }
+  prove if reach >= square(gap) { square(whole) * reach >= square(whole) * square(gap) }
+  prove square(part * run) >= 0 and square(part * rise) >= 0
+}
+
+proof fn beside_a_line(x: Int, y: Int, run: Int, rise: Int, part: Int, whole: Int, gap: Int) {
+  spec squared_length = square(run) + square(rise)
+  spec across = run * y - rise * x
+  claim if squared_length > 0 and square(across) >= square(gap) * squared_length {
+    square(whole * x - part * run) + square(whole * y - part * rise) >= square(whole * gap)
+  }
+
+  (dx, dy) = (whole * x - part * run, whole * y - part * rise)
+  prove squared_length * (square(dx) + square(dy))
+    == square(run * dx + rise * dy) + square(whole) * square(across)
+  prove square(run * dx + rise * dy) >= 0
+  prove if square(across) >= square(gap) * squared_length {
+    square(whole) * square(across) >= squared_length * square(whole * gap)
+  }
 }
 
 // Whether a ray going right from the point meets this edge. An edge has its lower end but not its

@@ -1,9 +1,22 @@
 // Finds the places where a new support may go.
 import ./fixture { Fixture, SiteRules }
-import ./outline { Point }
+import ./outline { Point, are_apart }
+
+pub spec fn is_site(point: Point, fixture: Fixture, rules: SiteRules) -> Bool {
+  point.x % rules.grid == 0
+    and point.y % rules.grid == 0
+    and fixture.outline.contains(point)
+    and fixture.outline.edges_clear(point, rules.clearance)
+    and (every part in rules.keep_outs { not part.contains(point) })
+    and (every part in rules.keep_outs { part.edges_clear(point, rules.clearance) })
+    and (every support in fixture.supports { are_apart(point, support, rules.clearance) })
+    and (every probe in fixture.probes { are_apart(point, probe.at, rules.clearance) })
+}
 
 // In order of x and then of y.
 pub fn find_sites(fixture: Fixture, rules: SiteRules) -> List<Point> {
+  claim every point in result { is_site(point, fixture, rules) }
+
   fixture.outline.bounds.grid_points(rules.grid).filter(point => has_room(point, fixture, rules))
 }
 
