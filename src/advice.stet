@@ -2,7 +2,7 @@
 import ./board { Batch }
 import ./fixture { BadFixture, Fixture, SiteRules }
 import ./outline { Point, are_apart }
-import ./score { Score, score }
+import ./score { Score, failed_among, is_no_worse, score }
 import ./sites { find_sites, is_site }
 import ./trials { score_sites }
 
@@ -36,6 +36,7 @@ pub data Advice {
   sites: Int,  // How many there were before any was taken.
   as_given: Score,
   steps: List<Step>,
+  suggested: Batch,            // The same boards, with the steps' supports too.
   fresh: FreshBoards? = none,  // Only if there are steps.
 }
 
@@ -47,15 +48,44 @@ pub spec fn are_spread(steps: [Step], clearance: Int) -> Bool {
   }
 }
 
+// Whether `batch` is what you'd get by appending these supports to the file of `given`.
+pub spec fn appends(batch: Batch, given: Batch, added: [Point]) -> Bool {
+  (new, had) = (batch.fixture, given.fixture)
+  new.supports == had.supports + added
+    and batch.seed == given.seed
+    and new.outline == had.outline
+    and new.probes == had.probes
+    and new.stroke == had.stroke
+    and new.warp == had.warp
+    and new.tilt == had.tilt
+}
+
 // Judges layouts on the batch's first `count` boards.
 pub fn advise(given: Batch, count: Int, request: Request) -> Advice {
   claim result.steps.size <= request.most
   claim every step in result.steps { is_site(step.site, given.fixture, request.rules) }
   claim are_spread(result.steps, request.rules.clearance)
 
+  // The table's first row is true of the given layout, and its last of the suggested one.
+  claim result.as_given.counts(given, 0, count)
+  claim if result.steps.last() is some(step) { step.score.counts(result.suggested, 0, count) }
+  claim is_no_worse(result.suggested, given, count)
+  claim appends(result.suggested, given, result.new_supports())
+  claim (result.fresh is none) == result.steps.is_empty()
+  claim if result.fresh is some(fresh) {
+    identical(fresh, try_fresh_boards(given, result.suggested, count))
+  }
+
   rules = request.rules
   var sites = find_sites(given.fixture, rules)
-  var advice = Advice { rules, sites: sites.size, as_given: score(given, count), steps: [] }
+  var advice = Advice {
+    rules,
+    sites: sites.size,
+    as_given: score(given, count),
+    steps: [],
+    suggested: given,
+  }
+
   var best = advice.as_given, kept = 0
   while advice.steps.size < request.most and not best.is_flawless() {
     invariant kept <= advice.steps.size <= request.most
@@ -66,30 +96,42 @@ pub fn advise(given: Batch, count: Int, request: Request) -> Advice {
     }
 
     invariant are_spread(advice.steps, rules.clearance)
+    invariant advice.as_given.counts(given, 0, count) and best.rank() <= advice.as_given.rank()
+    invariant best == if kept == 0 { advice.as_given } else { advice.steps[kept - 1].score }
+    invariant best.counts(advice.suggested, 0, count)
+    invariant appends(advice.suggested, given, advice.new_supports()[..kept])
 
     site = best_site(given.with_supports(advice.new_supports()), count, sites) else break
     sites.retain(other => other.is_clear_of(site, rules.clearance))
 
     // A step that's no gain is still taken, since it may lead to one.
-    reached = score(given.with_supports(advice.new_supports() + [site]), count)
+    layout = given.with_supports(advice.new_supports() + [site])
+    reached = score(layout, count)
     advice.steps.push(Step { site, score: reached })
-    if reached.rank() < best.rank() { (best, kept) = (reached, advice.steps.size) }
+    if reached.rank() < best.rank() {
+      (best, kept) = (reached, advice.steps.size)
+      advice.suggested = layout
+    }
   }
 
   advice.steps.truncate(kept)
   if kept > 0 {
-    advice.fresh = try_fresh_boards(given, count, advice.new_supports())
+    advice.fresh = try_fresh_boards(given, advice.suggested, count)
   }
 
   advice
 }
 
-fn try_fresh_boards(given: Batch, count: Int, added: [Point]) -> FreshBoards {
+fn try_fresh_boards(given: Batch, suggested: Batch, count: Int) -> FreshBoards {
+  claim result.first == count + 1 and result.last == count + count
+  claim result.failed_as_given == failed_among(given, count, count + count)
+  claim result.failed_as_advised == failed_among(suggested, count, count + count)
+
   FreshBoards {
     first: count + 1,
     last: 2 * count,
     failed_as_given: score(given, count, skipped: count).failed_boards,
-    failed_as_advised: score(given.with_supports(added), count, skipped: count).failed_boards,
+    failed_as_advised: score(suggested, count, skipped: count).failed_boards,
   }
 }
 

@@ -88,6 +88,7 @@ fn plain_advice(given: Layout, seed: u64, count: Int, most: Int) -> Advice {
     sites: find_sites(given.fixture(), rules).size,
     as_given: scores[0],
     steps: copy steps[..kept],
+    suggested: Batch(suggested.fixture(), seed),
     fresh: if kept == 0 { none } else { fresh },
   }
 }

@@ -58,6 +58,9 @@ pub type Batch { pub readonly fixture: Fixture, pub readonly seed: u64, plate: P
   claim @plate.supports == @fixture.supports
   claim identical(@plate.survey, @fixture.outline.survey())
 
+  // So a fixture gives the same boards, whether its supports were read or added later.
+  claim identical(@plate, Plate(@fixture.outline, @fixture.supports))
+
 pub fn Batch.new(take fixture: Fixture, seed: u64) -> Batch {
   plate = Plate(fixture.outline, fixture.supports)
   Batch { fixture, seed, plate }

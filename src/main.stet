@@ -1,14 +1,15 @@
 import cli
 import io
 import system
-import ./advice { Advice, Request, SupportCount, advise }
+import ./advice { Advice, Request, SupportCount, advise, appends }
 import ./board { Batch }
 import ./fixture { BadFixture }
 import ./gallery { Gallery }
 import ./picture
 import ./report
+import ./score { failed_among, failures_among, is_no_worse, tipped_among }
 import ./summary { Summary }
-import ./tipping { is_tipped, limit_for }
+import ./tipping { limit_for }
 
 // Bends and tilts synthetic boards in a test fixture, and reports the probes that fail.
 data Options {
@@ -38,11 +39,37 @@ fn check_boards(given: Batch, count: BoardCount, request: Request?, folder: Path
   claim Gallery.new.calls.size <= 1
   claim if succeeds { Gallery.add.calls.size == count }
 
+  // The summary waits for the last picture, and then counts the marks in all of those saved.
+  claim before report.summary_lines(summary) {
+    last Gallery.add(saved, _) returned _ and saved.size == count and agrees(summary, saved)
+  }
+
+  claim if succeeds {
+    any report.summary_lines(_) returned lines {
+      io.printed() is some(out) and out.ends_with(lines)
+    }
+  }
+
+  // There's one report. It's on the given fixture, with any new supports appended.
+  claim report_on.calls.size <= 1 and (if succeeds { report_on returned _ })
+  claim before report_on(batch, boards, shown, _) {
+    boards == count and (shown is none) == (request is none) and match shown {
+      some(advice) => appends(batch, given, advice.new_supports())
+      none => identical(batch, given)
+    }
+  }
+
+  claim before report_on(_, _, shown, _) {
+    if request is some(wanted) { identical(shown, advise(given, count, wanted)) }
+  }
+
+  claim before report_on(batch, _, _, _) { is_no_worse(batch, given, count) }
+
   // A search can take a while, so a folder that can't be used has to stop the run before it.
   var gallery = Gallery(folder)
   if request is some(wanted) {
     advice = advise(given, count, wanted)
-    report_on(given.with_supports(advice.new_supports()), count, advice, edit gallery)
+    report_on(advice.suggested, count, advice, edit gallery)
   } else {
     report_on(given, count, none, edit gallery)
   }
@@ -52,15 +79,19 @@ fn report_on(batch: Batch, count: BoardCount, advice: Advice?, edit gallery: Gal
   require gallery.size == 0
 
   claim if succeeds { Gallery.add.calls.size == count }
-
-  // The summary waits for the last picture, and then counts the marks in all of those saved.
   claim before report.summary_lines(summary) {
     last Gallery.add(saved, _) returned _ and saved.size == count and agrees(summary, saved)
   }
 
-  // Its warning counts the tipped boards, among all that were made.
+  // The warning counts the tipped boards, among all that were made.
   claim before report.summary_lines(summary) {
-    summary.tipping.tipped_boards == tipped_among(batch, count)
+    summary.tipping.tipped_boards == tipped_among(batch, 0, count)
+  }
+
+  // The totals follow from the batch alone, whatever the advice is.
+  claim before report.summary_lines(summary) {
+    summary.failed_boards == failed_among(batch, 0, count)
+      and summary.failures == failures_among(batch, 0, count)
   }
 
   claim if succeeds {
@@ -93,7 +124,12 @@ fn check_each(
 
   claim if succeeds { Gallery.add.calls.size == count }
   claim if succeeds { gallery.size == count and agrees(result, gallery) }
-  claim if succeeds { result.tipping.tipped_boards == tipped_among(batch, count) }
+  claim if succeeds {
+    result.tipping.tipped_boards == tipped_among(batch, 0, count)
+  }
+
+  claim if succeeds { result.failed_boards == failed_among(batch, 0, count) }
+  claim if succeeds { result.failures == failures_among(batch, 0, count) }
   claim if succeeds {
     last Gallery.add(saved, _) returned _ and identical(saved, gallery)
   }
@@ -103,7 +139,9 @@ fn check_each(
     invariant Gallery.add.calls.size == done
     invariant gallery.size == done and agrees(summary, gallery)
     invariant summary.tipping.limit == limit_for(batch.fixture)
-    invariant summary.tipping.tipped_boards == tipped_among(batch, done)
+    invariant summary.tipping.tipped_boards == tipped_among(batch, 0, done)
+    invariant summary.failed_boards == failed_among(batch, 0, done)
+    invariant summary.failures == failures_among(batch, 0, done)
     invariant if done > 0 {
       last Gallery.add(saved, _) returned _ and identical(saved, gallery)
     }
@@ -125,11 +163,6 @@ spec fn agrees(summary: Summary, gallery: Gallery) -> Bool {
     and summary.failures == gallery.count(picture.any_mark)
     and summary.bottomed_out() == gallery.count(picture.bottomed_out_mark)
     and summary.lost() == gallery.count(picture.lost_mark)
-}
-
-// How many of the batch's first `count` boards are tipped.
-spec fn tipped_among(batch: Batch, count: Int) -> Int {
-  range_list(0, count).count(i => is_tipped(batch.board(i + 1), limit_for(batch.fixture)))
 }
 
 fn complain(exit_code: u8, message: Str) -> u8 {

@@ -151,6 +151,7 @@ fn advised_picture(added: [(Int, Int)]) -> Text {
     sites: 0,
     as_given: score(batch, 1),
     steps: points(added).map(site => Step { site, score: score(batch, 1) }),
+    suggested: batch,
   }
 
   file_contents(batch, batch.board(3), advice)

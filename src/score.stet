@@ -2,6 +2,7 @@
 import ./board { Batch }
 import ./contact { Stroke }
 import ./summary { Summary }
+import ./tipping { is_tipped, limit_for }
 
 // `margin` is the least margin of any probe on any of the boards.
 pub data Score { tipped_boards: Int, failed_boards: Int, failures: Int, margin: Int }
@@ -18,8 +19,17 @@ pub fn margin(height: Int, stroke: Stroke) -> Int { min(height - stroke.low, str
 pub fn score(batch: Batch, count: Int, skipped: Int = 0) -> Score {
   require count >= 1, not batch.fixture.probes.is_empty()
 
+  claim result.counts(batch, skipped, skipped + count)
+
   var summary = Summary(batch.fixture)
-  for done in 0..count { summary.add(batch.board(skipped + done + 1)) }
+  for done in 0..count {
+    invariant summary.tipping.limit == limit_for(batch.fixture)
+    invariant summary.tipping.tipped_boards == tipped_among(batch, skipped, skipped + done)
+    invariant summary.failed_boards == failed_among(batch, skipped, skipped + done)
+    invariant summary.failures == failures_among(batch, skipped, skipped + done)
+
+    summary.add(batch.board(skipped + done + 1))
+  }
 
   margins = summary.tallies.map(tally => {
     min(margin(tally.lowest, tally.probe.stroke), margin(tally.highest, tally.probe.stroke))
@@ -30,5 +40,38 @@ pub fn score(batch: Batch, count: Int, skipped: Int = 0) -> Score {
     failed_boards: summary.failed_boards,
     failures: summary.failures,
     margin: margins.min() else panic("there are boards and probes"),
+  }
+}
+
+// These three count over the batch's first `end` boards, leaving out the first `start`.
+pub spec fn tipped_among(batch: Batch, start: Int, end: Int) -> Int {
+  range_list(start, end).count(i => is_tipped(batch.board(i + 1), limit_for(batch.fixture)))
+}
+
+pub spec fn failed_among(batch: Batch, start: Int, end: Int) -> Int {
+  range_list(start, end).count(i => not batch.board(i + 1).failures().is_empty())
+}
+
+pub spec fn failures_among(batch: Batch, start: Int, end: Int) -> Int {
+  range_list(start, end).sum(i => batch.board(i + 1).failures().size)
+}
+
+pub spec fn Score.counts(self, batch: Batch, start: Int, end: Int) -> Bool {
+  @tipped_boards == tipped_among(batch, start, end)
+    and @failed_boards == failed_among(batch, start, end)
+    and @failures == failures_among(batch, start, end)
+}
+
+// This doesn't use `rank`, so that it would catch a slip there.
+pub spec fn is_no_worse(one: Batch, other: Batch, count: Int) -> Bool {
+  more_tipped = tipped_among(one, 0, count) - tipped_among(other, 0, count)
+  more_failed = failed_among(one, 0, count) - failed_among(other, 0, count)
+  more_failures = failures_among(one, 0, count) - failures_among(other, 0, count)
+  if more_tipped != 0 {
+    more_tipped < 0
+  } else if more_failed != 0 {
+    more_failed < 0
+  } else {
+    more_failures <= 0
   }
 }
