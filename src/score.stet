@@ -1,5 +1,5 @@
 // How well a layout of supports holds some boards.
-import ./board { Batch }
+import ./board { Batch, Board }
 import ./contact { Stroke }
 import ./summary { Summary }
 import ./tipping { is_tipped, limit_for }
@@ -22,13 +22,13 @@ pub fn score(batch: Batch, count: Int, skipped: Int = 0) -> Score {
   claim result.counts(batch, skipped, skipped + count)
 
   var summary = Summary(batch.fixture)
-  for done in 0..count {
+  for done in skipped..skipped + count {
     invariant summary.tipping.limit == limit_for(batch.fixture)
-    invariant summary.tipping.tipped_boards == tipped_among(batch, skipped, skipped + done)
-    invariant summary.failed_boards == failed_among(batch, skipped, skipped + done)
-    invariant summary.failures == failures_among(batch, skipped, skipped + done)
+    invariant summary.tipping.tipped_boards == tipped_among(batch, skipped, done)
+    invariant summary.failed_boards == failed_among(batch, skipped, done)
+    invariant summary.failures == failures_among(batch, skipped, done)
 
-    summary.add(batch.board(skipped + done + 1))
+    summary.add(batch.board(done + 1))
   }
 
   margins = summary.tallies.map(tally => {
@@ -43,17 +43,23 @@ pub fn score(batch: Batch, count: Int, skipped: Int = 0) -> Score {
   }
 }
 
+pub spec fn failures_on(board: Board) -> Int {
+  claim result == board.failures().size
+
+  board.readings.count(reading => reading.contact is not :touching)
+}
+
 // These three count over the batch's first `end` boards, leaving out the first `start`.
 pub spec fn tipped_among(batch: Batch, start: Int, end: Int) -> Int {
   range_list(start, end).count(i => is_tipped(batch.board(i + 1), limit_for(batch.fixture)))
 }
 
 pub spec fn failed_among(batch: Batch, start: Int, end: Int) -> Int {
-  range_list(start, end).count(i => not batch.board(i + 1).failures().is_empty())
+  range_list(start, end).sum(i => Int(failures_on(batch.board(i + 1)) > 0))
 }
 
 pub spec fn failures_among(batch: Batch, start: Int, end: Int) -> Int {
-  range_list(start, end).sum(i => batch.board(i + 1).failures().size)
+  range_list(start, end).sum(i => failures_on(batch.board(i + 1)))
 }
 
 pub spec fn Score.counts(self, batch: Batch, start: Int, end: Int) -> Bool {
