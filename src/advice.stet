@@ -97,6 +97,8 @@ pub fn advise(given: Batch, count: Int, request: Request) -> Advice {
 
     invariant are_spread(advice.steps, rules.clearance)
     invariant advice.as_given.counts(given, 0, count) and best.rank() <= advice.as_given.rank()
+
+    // The suggestion is the first `kept` steps, and `best` is its score.
     invariant best == if kept == 0 { advice.as_given } else { advice.steps[kept - 1].score }
     invariant best.counts(advice.suggested, 0, count)
     invariant appends(advice.suggested, given, advice.new_supports()[..kept])

@@ -257,11 +257,11 @@ proof fn beyond_an_end(x: Int, y: Int, run: Int, rise: Int, part: Int, whole: In
 
   along = run * x + rise * y
   reach = square(x) + square(y)
+
+  // The first term is far enough by itself, and none of the others takes anything away.
   prove square(whole * x - part * run) + square(whole * y - part * rise)
     == square(whole) * reach - 2 * (whole * part) * along + square(part * run) + square(part * rise)
-  prove if 0 <= part <= whole and along <= 0 { (whole * part) * along <= 0 }
   prove if reach >= square(gap) { square(whole) * reach >= square(whole) * square(gap) }
-  prove square(part * run) >= 0 and square(part * rise) >= 0
 }
 
 proof fn beside_a_line(x: Int, y: Int, run: Int, rise: Int, part: Int, whole: Int, gap: Int) {

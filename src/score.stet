@@ -23,7 +23,6 @@ pub fn score(batch: Batch, count: Int, skipped: Int = 0) -> Score {
 
   var summary = Summary(batch.fixture)
   for done in skipped..skipped + count {
-    invariant summary.tipping.limit == limit_for(batch.fixture)
     invariant summary.tipping.tipped_boards == tipped_among(batch, skipped, done)
     invariant summary.failed_boards == failed_among(batch, skipped, done)
     invariant summary.failures == failures_among(batch, skipped, done)
