@@ -1,3 +1,4 @@
+import ./fixture { parse }
 import ./samples { Layout, points }
 
 const corners = [(5.0, 5.0), (155.0, 5.0), (155.0, 95.0), (5.0, 95.0)]
@@ -38,6 +39,27 @@ test "no support is added if no board fails, if there's no site, or if none help
 
   advice = advice_for(layout, 1, 2, 20)
   expect advice.sites == sites and advice.steps.is_empty()
+}
+
+test "a new support may be exactly the clearance from another, and the sites can run out" {
+  (clearance, taken) = each((40.0, 2), (40.001, 1))
+
+  // The only sites are at x = 40 and 80, halfway up.
+  fixture = parse(
+    `
+      {
+        "outline_mm": [[-1, -1], [121, -1], [121, 81], [-1, 81]],
+        "supports_mm": [[0, 0], [120, 0], [120, 80], [0, 80]],
+        "stroke_um": {"low": -100, "high": 100}, "warp_um": 750, "tilt_um": 0,
+        "probes": [{"name": "A", "at_mm": [-1, 40]}, {"name": "B", "at_mm": [121, 40]},
+          {"name": "C", "at_mm": [30, 0]}, {"name": "D", "at_mm": [90, 80]}],
+        "new_supports": {"grid_mm": 40, "clearance_mm": CLEARANCE}
+      }
+      `.replace("CLEARANCE", "{clearance}")
+  )
+  advice = advise(Batch(fixture, 1), 20, Request(fixture, 20))
+  expect (advice.sites, advice.steps.size) == (2, taken)
+  expect advice.steps.all(step => step.score.failed_boards > 0)
 }
 
 test "a tie goes to the lower x, and then to the lower y" {
