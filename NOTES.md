@@ -60,9 +60,9 @@ None.
   does. So a picture that you've edited further down is still removed.
 - A run that stops early leaves the pictures that it had drawn, and prints no summary or warning.
   If it's killed, it may also leave a hidden, half-saved file, which is safe to delete.
-- `new_supports` is checked on every run, and used only with `--add-supports`. Its grid and clearance
-  are rounded like positions, and must then be positive. A grid may have up to 100,000 points in the
-  rectangle around the board, counting those on the rectangle's sides.
+- `new_supports` is checked on every run, and used only with `--add-supports`. Its grid and
+  clearance are rounded like positions, and must then be positive. A grid may have up to 100,000
+  points in the rectangle around the board, counting those on the rectangle's sides.
 - A keep-out follows the outline's rules, so it may have a hole, and sites in that hole. It may
   overlap another, overhang the edge, or cover probes and given supports.
 - `--add-supports` is refused without `new_supports`, without probes, or with fewer than three
@@ -75,7 +75,7 @@ None.
 - The fresh boards are only counted in their own line, so one that's tipped brings no warning. The
   line has one form, even for one board: "Fresh boards 2 to 2". No number in the suggestion has a
   comma.
-- A run takes its folder, and clears it, before it looks for supports. So a folder that can't be used
-  stops it at once, with nothing printed.
+- A run takes its folder, and clears it, before it looks for supports. So a folder that can't be
+  used stops it at once, with nothing printed.
 - With `--add-supports`, the pictures have the keep-outs and the longer key even if no support is
   added. A keep-out that overhangs is cut off short of the caption, the scale and the key.

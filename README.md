@@ -33,6 +33,37 @@ whatever the strokes are. If any board is, the exit code is still 0, but the rep
     Warning: the supports tip 2 of 4 boards, as far as +3534 µm (TP1 on board 4).
     Supports that are nearly in a line, or close together, can do this. Spread them out.
 
+## Suggesting supports
+
+    tmp/main examples/controller.json --out out/boards --add-supports 3
+
+`--add-supports K` suggests up to K more supports, from 1 to 20. The fixture needs `new_supports`
+(see below), a probe and three supports. The report then begins like this:
+
+    Sites: 368
+
+    Supports      Tipped boards  Failed boards  Failures  Margin (µm)
+    As given                  0             32       240         -229
+    Add [75, 40]              0              0         0          +67
+
+    Fresh boards 101 to 200: 34 failed as given, 0 with the new supports.
+
+The rest of the report, and the pictures, are for the suggested layout. Keep-outs are hatched, and
+new supports are purple squares. Your file isn't changed, so to adopt the suggestion, append its
+positions to `supports_mm` in order.
+
+Layouts are judged on the run's own boards. The better one has fewer tipped boards, then fewer
+failed boards, then fewer failures, so a suggestion may fail more boards in order to tip fewer. The
+*margin* is the least distance of any probe's height inside its stroke's nearer end, and is negative
+outside. Each step adds a support at the best site, with ties going to the larger margin, and the
+fewest steps that do best are kept. **One step at a time can miss the best layout,** since an
+earlier support is never moved. Chosen supports also flatter their own boards, so the fresh line
+tries as many new ones.
+
+The time grows with the sites, the probes, the boards and K. Five supports for a 300 by 200 mm
+board, with 1,000 probes, 12 supports, a 5 mm grid and 100 boards, take about 6 seconds on four
+cores.
+
 ## The fixture file
 
     {
@@ -61,10 +92,10 @@ whatever the strokes are. If any board is, the exit code is still 0, but the rep
   Three supports only lean it, so three that are nearly in a line can tip it a long way.
 - `tilt_um` is the most that tilt may raise or lower a corner of the rectangle around the board.
 - `new_supports` is optional, and so are its keep-outs, which mark parts on the board. It says where
-  a support may be added. A *site* is a point on the board, outside every keep-out, whose x and y are
-  whole multiples of `grid_mm`. It's at least `clearance_mm` from every probe, every support, and
-  every edge of the outline or of a keep-out. The grid may have up to 100,000 points in the rectangle
-  around the board.
+  a support may be added. A *site* is a point on the board, outside every keep-out, whose x and y
+  are whole multiples of `grid_mm`. It's at least `clearance_mm` from every probe, every support,
+  and every edge of the outline or of a keep-out. The grid may have up to 100,000 points in the
+  rectangle around the board.
 
 The model leaves out gravity, the probes' own force, and the stiffness of the parts on the board.
 **The warp's shape hasn't been compared with measured boards, and failure rates depend on it.**
@@ -92,6 +123,15 @@ Proved:
   the number of tipped boards. The totals and the table come before it, whole, and the rules above
   hold with or without it. The rest of its text, such as the height, probe and board that it names,
   is only tested.
+- Each new support is on the grid and on the board, outside every keep-out, and at least the
+  clearance from every probe, every other support, new or given, and every edge. There are at most
+  K. Telling a shape's inside from its outside, and listing its edges, are only tested.
+- On the run's boards, the suggested layout is never worse than the given one. The counts of boards
+  and failures for the table's first and last rows, and for the fresh line, are those of their
+  layouts. Suggesting nothing would satisfy all that: that the best site is chosen is only tested.
+- The boards that are reported and drawn are those of the given fixture and seed, with the new
+  supports appended. That the printed positions read back exactly, and so give the same report and
+  marks without the option, is only tested.
 
 Checked on every picture, before it's saved: its text has as many marks, in all and of each class,
 as the board has probes outside their strokes. If not, the run stops with no summary. It's proved
@@ -104,7 +144,10 @@ Only tested:
 - The bending. It's compared with a textbook thin-plate spline, to within a micrometre, on wide
   boards and narrow strips. Supports in a line, or almost in one, have tests of their own.
 - That a seed gives the heights that it gave before, including in the example above.
-- The rest of a picture: its outline, supports, contours, scale, key, caption and labels.
+- The rest of a picture: its outline, supports, keep-outs, contours, scale, key, caption and labels.
+- That no site is missed, which one each step takes, when the steps stop and how many are kept.
+  They're compared with slow models. So are the search's quick scores, which have to match exactly.
+- The margins, the table's other rows, and the text of the suggestion.
 - Each board's lines in the report, and the table of probes.
 - That a run that stops early prints no warning.
 - That a run keeps other runs out of its folder until it ends.
