@@ -12,6 +12,10 @@ pub type SupportCount = Int where 1 <= it <= 20
 pub type Request { pub readonly rules: SiteRules, pub readonly most: SupportCount }
 
 pub fn Request.new(fixture: Fixture, most: SupportCount) -> Request {
+  claim succeeds
+    == (fixture.site_rules is not none and fixture.probes.size > 0 and fixture.supports.size >= 3)
+  claim if succeeds { fixture.site_rules == result.rules and result.most == most }
+
   rules = fixture.site_rules
     else fail BadFixture { field: "new_supports", reason: "is needed for --add-supports" }
   if fixture.probes.is_empty() {

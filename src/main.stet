@@ -83,6 +83,8 @@ fn report_on(batch: Batch, count: BoardCount, advice: Advice?, edit gallery: Gal
     last Gallery.add(saved, _) returned _ and saved.size == count and agrees(summary, saved)
   }
 
+  claim before check_each(drawn, _, _, _, _) { identical(drawn, batch) }
+
   // The warning counts the tipped boards, among all that were made.
   claim before report.summary_lines(summary) {
     summary.tipping.tipped_boards == tipped_among(batch, 0, count)

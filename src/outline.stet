@@ -118,6 +118,8 @@ pub fn Outline.contains(self, point: Point) -> Bool {
 
 // Whether the point is at least `clearance` from every edge, on either side of it.
 pub fn Outline.edges_clear(self, point: Point, clearance: Length) -> Bool {
+  claim result == every edge in edges_of(@corners) { edge.is_clear_of(point, clearance) }
+
   edges_of(@corners).all(edge => edge.is_clear_of(point, clearance))
 }
 
