@@ -1,7 +1,9 @@
 # Notes
 
 ## Open questions
-None.
+- Should `--save` ever replace a file? Its ticket doesn't say, and rule 7 forbids it, so a FILE that
+  holds anything else is refused. That includes the fixture being run, and one that an earlier run
+  saved, since I may have edited or adopted it. So saving a new suggestion takes a new name.
 
 ## Rules that must always hold
 1. Each probe on each board is exactly one of touching, bottomed out or lost.
@@ -17,6 +19,9 @@ None.
 11. The suggested layout is never worse than mine on the run's boards.
 12. If I append the new supports to my file and run without `--add-supports`, I get exactly the rest
     of that report, and the same marks.
+13. If I run a saved fixture with the same seed and number of boards, and with neither option, I get
+    exactly the rest of that report, and the same marks.
+14. A run that succeeds has the same report and pictures with `--save` as without it.
 
 ## Other rules
 - Positions are rounded to the nearest micrometre. No length may be over a kilometre either way.
@@ -79,3 +84,10 @@ None.
   used stops it at once, with nothing printed.
 - With `--add-supports`, the pictures have the keep-outs and the longer key even if no support is
   added. A keep-out that overhangs is cut off short of the caption, the scale and the key.
+- A saved fixture has its positions, grid and clearance as they were rounded. A probe has its own
+  stroke there exactly if it had one before, even one equal to the fixture's.
+- If `--save`'s FILE already holds exactly what would be saved, it's left as it is and the run goes
+  on, so a command can be run again. Anything else of that name, even an empty file or a pipe, counts
+  as a FILE that can't be written. So does any picture's name in the pictures' folder.
+- FILE is saved after the search, and before the first picture and the report. So a FILE that can't
+  be written leaves the folder cleared, and a run that stops later leaves FILE, whole.
