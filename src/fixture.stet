@@ -7,7 +7,8 @@ import ./outline { Bounds, Coordinate, Length, Outline, Point, max_length }
 // In micrometres.
 pub type Allowance = Int where 0 <= it <= max_length
 
-pub data Probe { name: Text, at: Point, stroke: Stroke }
+// A probe's own stroke may equal the fixture's, but wouldn't follow an edit to it.
+pub data Probe { name: Text, at: Point, stroke: Stroke, has_own_stroke: Bool = false }
 
 // Where a new support may go. A keep-out marks a part on the board.
 pub data SiteRules { grid: Length, clearance: Length, keep_outs: List<Outline> }
@@ -112,7 +113,7 @@ fn read_probes(entries: [ProbeEntry], outline: Outline, usual_stroke: Stroke) ->
       none => usual_stroke
     }
 
-    probes.push(Probe { name, at, stroke })
+    probes.push(Probe { name, at, stroke, has_own_stroke: entry.stroke_um is not none })
   }
 
   probes

@@ -21,6 +21,7 @@ test "every field is read, in micrometres" {
       name: "GND",
       at: Point { x: 100_000, y: 90_000 },
       stroke: Stroke { low: -100, high: 100 },
+      has_own_stroke: true,
     },
   ]
 }

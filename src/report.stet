@@ -36,9 +36,9 @@ fn fresh_line(boards: FreshBoards?) -> Text {
 type Millimetres = Decimal(3)
 
 // As it's written in a fixture file.
-fn position(point: Point) -> Text { "[{millimetres(point.x)}, {millimetres(point.y)}]" }
+pub fn position(point: Point) -> Text { "[{millimetres(point.x)}, {millimetres(point.y)}]" }
 
-fn millimetres(micrometres: Int) -> Text {
+pub fn millimetres(micrometres: Int) -> Text {
   Millimetres.units(micrometres).text().without_trailing_zeros()
 }
 
