@@ -7,6 +7,7 @@ import ./fixture { BadFixture }
 import ./gallery { Gallery }
 import ./picture
 import ./report
+import ./saving
 import ./score { failed_among, failures_among, is_no_worse, tipped_among }
 import ./summary { Summary }
 import ./tipping { limit_for }
@@ -18,24 +19,26 @@ data Options {
   boards: BoardCount = 100,     // how many boards to make
   seed: u64 = 1,                // another seed gives other boards
   add_supports: SupportCount?,  // suggest up to this many more supports, and report on that layout
-}
+  save: cli.File?,              // with --add-supports, save the suggested fixture as this new file
+} where save is none or add_supports is not none, "--save needs --add-supports"
 
 Options is cli.Cli {
   fixture as "FIXTURE",
   out as "-o --out FOLDER",
   boards as "-n --boards N",
   seed as "--seed N",
-  add_supports as "--add-supports K"
+  add_supports as "--add-supports K",
+  save as "--save FILE"
 }
 
 type BoardCount = Int where it >= 1
 
 // Only check_boards changes any file, and it runs once, so its claims are about the whole run.
 claim never uses files except [files.read, check_boards]
-claim before check_boards(_, _, _, _) { check_boards never called }
+claim before check_boards(_, _, _, _, _) { check_boards never called }
 
-fn check_boards(given: Batch, count: BoardCount, request: Request?, folder: Path) {
-  claim never uses files except [Gallery.new, Gallery.add]
+fn check_boards(given: Batch, count: BoardCount, request: Request?, folder: Path, save_as: Path?) {
+  claim never uses files except [Gallery.new, Gallery.add, saving.save]
   claim Gallery.new.calls.size <= 1
   claim if succeeds { Gallery.add.calls.size == count }
 
@@ -69,6 +72,7 @@ fn check_boards(given: Batch, count: BoardCount, request: Request?, folder: Path
   var gallery = Gallery(folder)
   if request is some(wanted) {
     advice = advise(given, count, wanted)
+    if save_as is some(path) { saving.save(advice.suggested.fixture, path) }
     report_on(advice.suggested, count, advice, edit gallery)
   } else {
     report_on(given, count, none, edit gallery)
@@ -181,7 +185,8 @@ fn main() -> u8 {
   source = io.read(options.fixture.path()) catch e { return complain(2, "{e}") }
   parsed = fixture.parse(source) catch e { return refuse(e) }
   request = options.add_supports.map(most => Request(parsed, most)) catch e { return refuse(e) }
-  check_boards(Batch(parsed, options.seed), options.boards, request, options.out.path()) catch e {
+  given = Batch(parsed, options.seed)
+  check_boards(given, options.boards, request, options.out.path(), options.save?.path()) catch e {
     return complain(3, "{e}")
   }
 

@@ -808,3 +808,205 @@ test "no support is added if none would help" with scenarios {
     """
   expect_report(source, "-n 2 --add-supports 2", report)
 }
+
+const chamfered_json = `
+  {
+    "outline_mm": [[-60, -40], [60, -40], [60, 20], [35, 40], [-60, 40]],
+    "supports_mm": [[-55, -35], [55, -35], [50, 15], [-55, 35]],
+    "stroke_um": {"low": -90, "high": 90},
+    "warp_um": 750,
+    "tilt_um": 30,
+    "probes": [
+      {"name": "TP1", "at_mm": [-40, 2.54]},
+      {"name": "TP2", "at_mm": [-5, -22]},
+      {"name": "VBAT", "at_mm": [8, 27.5], "stroke_um": {"low": -60, "high": 120}},
+      {"name": "TP4", "at_mm": [38, -8]}
+    ],
+    "new_supports": {"grid_mm": 12.5, "clearance_mm": 5,
+      "keep_out_mm": [[[-15, -10], [15, -10], [15, 15], [-15, 15]]]}
+  }
+  `
+
+test "a saved fixture gives the rest of the report, and can start another round" with scenarios {
+  advice = """
+    Sites: 32
+
+    Supports            Tipped boards  Failed boards  Failures  Margin (µm)
+    As given                        0              4        10         -418
+    Add [-37.5, -12.5]              0              3         5         -260
+    Add [12.5, 25]                  0              2         3         -160
+
+    Fresh boards 5 to 8: 4 failed as given, 4 with the new supports.
+
+
+    """
+  report = """
+    Board 1: 0 of 4 probes failed
+    Board 2: 0 of 4 probes failed
+    Board 3: 1 of 4 probes failed
+      TP1 bottomed out at -104 µm, 14 µm beyond its stroke
+    Board 4: 2 of 4 probes failed
+      TP1 bottomed out at -109 µm, 19 µm beyond its stroke
+      TP2 lost at +250 µm, 160 µm beyond its stroke
+
+    Boards: 4 (2 with failures)
+    Failures: 3 (2 bottomed out, 1 lost)
+
+    Probe  Bottomed out  Lost  Heights (µm)  Stroke (µm)
+    TP1               2     0   -109 to +58   -90 to +90
+    TP2               0     1   -84 to +250   -90 to +90
+
+    """
+  next_advice = """
+    Sites: 30
+
+    Supports         Tipped boards  Failed boards  Failures  Margin (µm)
+    As given                     0              2         2          -55
+    Add [50, -12.5]              0              0         0           +6
+
+    Fresh boards 4 to 6: 3 failed as given, 2 with the new supports.
+
+
+    """
+  next_report = """
+    Board 1: 0 of 4 probes failed
+    Board 2: 0 of 4 probes failed
+    Board 3: 0 of 4 probes failed
+
+    Boards: 3 (0 with failures)
+    Failures: 0 (0 bottomed out, 0 lost)
+
+    """
+  with_tool(() => {
+    write_file("f.json", chamfered_json)
+    expect run("f.json -n 4 --seed 3 --add-supports 2 --save best.json")
+      == CommandResult { stdout: advice + report }
+    expect run("best.json -n 4 --seed 3") == CommandResult { stdout: report }
+
+    // The run has yet to make this folder.
+    options = "-o round2 -n 3 --seed 11"
+    expect run_command("best.json {options} --add-supports 2 --save round2/next.json")
+      == CommandResult { stdout: next_advice + next_report }
+    expect run_command("round2/next.json {options}") == CommandResult { stdout: next_report }
+  })
+}
+
+test "a fixture is saved though no support is added, and from the working folder" with scenarios {
+  source = `
+    {
+      "outline_mm": [[0, 0], [100, 0], [100, 60], [0, 60]],
+      "supports_mm": [[5.0004, 5], [95, 4.9996], [50.12345, 55]],
+      "stroke_um": {"low": -100, "high": 100},
+      "warp_um": 900,
+      "tilt_um": 40,
+      "probes": [
+        {"name": "J1 \"A\"\\2", "at_mm": [10.00049, 50]},
+        {"name": " 5 V ±2 % ", "at_mm": [50, 0.001], "stroke_um": {"low": 0, "high": 0}},
+        {"name": "Ω1", "at_mm": [92.5, 52], "stroke_um": {"low": -100, "high": 100}}
+      ],
+      "new_supports": {"grid_mm": 10, "clearance_mm": 40}
+    }
+    `
+  advice = """
+    Sites: 0
+
+    Supports  Tipped boards  Failed boards  Failures  Margin (µm)
+    As given              0              2         6         -700
+
+    No support added.
+
+
+    """
+  report = """
+    Board 1: 3 of 3 probes failed
+      J1 "A"\\2 lost at +257 µm, 157 µm beyond its stroke
+       5 V ±2 %  lost at +191 µm, 191 µm beyond its stroke
+      Ω1 bottomed out at -800 µm, 700 µm beyond its stroke
+    Board 2: 3 of 3 probes failed
+      J1 "A"\\2 bottomed out at -241 µm, 141 µm beyond its stroke
+       5 V ±2 %  bottomed out at -160 µm, 160 µm beyond its stroke
+      Ω1 lost at +768 µm, 668 µm beyond its stroke
+
+    Boards: 2 (2 with failures)
+    Failures: 6 (3 bottomed out, 3 lost)
+
+    Probe       Bottomed out  Lost  Heights (µm)   Stroke (µm)
+    J1 "A"\\2               1     1  -241 to +257  -100 to +100
+     5 V ±2 %              1     1  -160 to +191        0 to 0
+    Ω1                     1     1  -800 to +768  -100 to +100
+
+    """
+  with_tool(() => {
+    write_file("jobs/f.json", source)
+    expect run("jobs/f.json -n 2 --add-supports 1 --save kept.json")
+      == CommandResult { stdout: advice + report }
+    expect run("kept.json -n 2") == CommandResult { stdout: report }
+  })
+}
+
+test "--save without --add-supports is refused before anything is written" with scenarios {
+  with_tool(() => {
+    write_file("f.json", chamfered_json)
+    expect run("f.json -n 2 --save best.json")
+      == refusal("--save needs --add-supports (see --help)")
+    expect read_file("best.json") is none and read_file("pictures/board-0001.svg") is none
+  })
+}
+
+fn save_as(file: Str) -> CommandResult { run("f.json -n 1 --add-supports 1 --save {file}") }
+
+fn unsaved(message: Str) -> CommandResult {
+  CommandResult { exit_code: 3, stderr: "warpcheck: {message}\n" }
+}
+
+fn taken(file: Str) -> CommandResult {
+  unsaved("{file} already exists, and is never replaced; choose another --save")
+}
+
+test "no folder is made for the saved fixture, and without one there's no report" with scenarios {
+  file = each("nowhere/best.json", "pictures/below/best.json")
+  with_tool(() => {
+    write_file("f.json", chamfered_json)
+    expect save_as(file) == unsaved("\"{file}\": no such file or folder")
+    expect read_file(file) is none
+  })
+}
+
+test "a full disk leaves no part of the saved fixture, and no report" with scenarios {
+  with_tool(() => {
+    write_file("f.json", chamfered_json)
+    main_host().edit_disk(disk => disk.free_bytes = 100)
+    expect save_as("best.json") == unsaved(`"best.json": the disk is full`)
+    expect read_file("best.json") is none
+  })
+}
+
+test "--save doesn't replace a file of the user's, or the fixture itself" (own: List<u8>)
+    with scenarios {
+  file = each("notes", "pictures/notes", "f.json", "./f.json")
+  with_tool(() => {
+    write_file("f.json", chamfered_json)
+    write_file("notes", own)
+    write_file("pictures/notes", own)
+    before = read_file_bytes(file.trim_prefix("./"))
+    expect save_as(file) == taken(file)
+    expect read_file_bytes(file.trim_prefix("./")) == before
+  })
+}
+
+test "--save changes no report or picture, and its file gives the same marks" (seed: u16)
+    with scenarios {
+  options = "-n 2 --seed {seed}"
+  with_tool(() => {
+    write_file("f.json", chamfered_json)
+    plain = run("f.json {options} --add-supports 2")
+    pictures = (picture_of(1), picture_of(2))
+    marks = (marks_of(1), marks_of(2))
+    expect run("f.json {options} --add-supports 2 --save pictures/best.json") == plain
+    expect (picture_of(1), picture_of(2)) == pictures
+
+    rest = plain.stdout.find_bytes("Board 1:") else panic("a report has boards")
+    expect run("pictures/best.json {options}") == CommandResult { stdout: plain.stdout[rest..] }
+    expect (marks_of(1), marks_of(2)) == marks
+  })
+}

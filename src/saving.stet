@@ -1,9 +1,28 @@
-// Writes a fixture as a file that's ready to run.
+// Saves a fixture as a file that's ready to run.
+import io
 import json
 import ./contact { Stroke }
 import ./fixture { Fixture, Probe, SiteRules, parse }
 import ./outline { Point }
 import ./report { millimetres, position }
+
+pub type BadFile = taken(path: Path)
+
+pub BadFile is Shown {
+  fn text(self) -> Text {
+    match self {
+      :taken(path) => "{path} already exists, and is never replaced; choose another --save"
+    }
+  }
+}
+
+// The file appears whole or not at all. One that's already there is the user's, even if a run saved
+// it, since they may have edited or adopted it.
+pub fn save(fixture: Fixture, path: Path) {
+  io.save_new(path, file_contents(fixture)) catch io.Error { reason: :exists, .. } {
+    fail BadFile.taken(path)
+  }
+}
 
 // Whether a run on this file would have exactly this fixture.
 pub fn reads_as(source: [u8], fixture: Fixture) -> Bool {
@@ -11,7 +30,7 @@ pub fn reads_as(source: [u8], fixture: Fixture) -> Bool {
   found == fixture
 }
 
-pub fn file_contents(fixture: Fixture) -> Text {
+fn file_contents(fixture: Fixture) -> Text {
   claim reads_as(result, fixture)
 
   // One wrong digit would give a layout that was never checked.
