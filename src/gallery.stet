@@ -91,6 +91,12 @@ pub fn Gallery.new(folder: Path) -> Gallery {
   Gallery { folder, lock }
 }
 
+// Whether this is where a picture would go, in this run or a longer one.
+pub fn Gallery.reserves(self, path: Path) -> Bool {
+  name = path.name()?.bytes.utf8() else return false
+  is_picture_name(name) and io.is_within(path, path_in(@folder, name))
+}
+
 // Saves the next board's picture. It can be made again, so it needn't survive a power cut.
 pub fn Gallery.add(edit self, svg: Str) {
   claim @folder == old @folder

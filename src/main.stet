@@ -72,7 +72,7 @@ fn check_boards(given: Batch, count: BoardCount, request: Request?, folder: Path
   var gallery = Gallery(folder)
   if request is some(wanted) {
     advice = advise(given, count, wanted)
-    if save_as is some(path) { saving.save(advice.suggested.fixture, path) }
+    if save_as is some(path) { saving.save(advice.suggested.fixture, path, gallery) }
     report_on(advice.suggested, count, advice, edit gallery)
   } else {
     report_on(given, count, none, edit gallery)

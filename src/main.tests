@@ -1010,3 +1010,14 @@ test "--save changes no report or picture, and its file gives the same marks" (s
     expect (marks_of(1), marks_of(2)) == marks
   })
 }
+
+test "the saved fixture can't have a picture's name in the pictures' folder" with scenarios {
+  name = each("board-0001.svg", "board-0099.svg")
+  file = each("pictures/{name}", "./pictures/../pictures/{name}")
+  with_tool(() => {
+    write_file("f.json", chamfered_json)
+    expect save_as(file) == unsaved("{file} is a picture's name; choose another --save")
+    expect read_file("pictures/{name}") is none
+    expect save_as(each(name, "pictures/{name}.json")).exit_code == 0
+  })
+}

@@ -3,22 +3,25 @@ import io
 import json
 import ./contact { Stroke }
 import ./fixture { Fixture, Probe, SiteRules, parse }
+import ./gallery { Gallery }
 import ./outline { Point }
 import ./report { millimetres, position }
 
-pub type BadFile = taken(path: Path)
+pub type BadFile = taken(path: Path) | reserved(path: Path)
 
 pub BadFile is Shown {
   fn text(self) -> Text {
     match self {
       :taken(path) => "{path} already exists, and is never replaced; choose another --save"
+      :reserved(path) => "{path} is a picture's name; choose another --save"
     }
   }
 }
 
 // The file appears whole or not at all. One that's already there is the user's, even if a run saved
 // it, since they may have edited or adopted it.
-pub fn save(fixture: Fixture, path: Path) {
+pub fn save(fixture: Fixture, path: Path, gallery: Gallery) {
+  if gallery.reserves(path) { fail BadFile.reserved(path) }
   io.save_new(path, file_contents(fixture)) catch io.Error { reason: :exists, .. } {
     fail BadFile.taken(path)
   }
