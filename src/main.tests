@@ -1,6 +1,7 @@
 // These tests run the real main on a simulated machine.
 import server/scenarios {
-  CommandResult, check_concurrent, main_host, read_file, read_file_bytes, run_command, write_file,
+  CommandResult, check_all_or_nothing, check_concurrent, main_host, read_file, read_file_bytes,
+  run_command, write_file,
 }
 import ./samples { fixture_json, with_new_supports }
 
@@ -1019,5 +1020,42 @@ test "the saved fixture can't have a picture's name in the pictures' folder" wit
     expect save_as(file) == unsaved("{file} is a picture's name; choose another --save")
     expect read_file("pictures/{name}") is none
     expect save_as(each(name, "pictures/{name}.json")).exit_code == 0
+  })
+}
+
+test "a command can be run again, but doesn't replace an edit or another suggestion"
+    with scenarios {
+  with_tool(() => {
+    write_file("f.json", chamfered_json)
+    first = save_as("best.json")
+    saved = read_file("best.json") else panic("the fixture was saved")
+    expect save_as("best.json") == first
+    expect save_as("best.json --seed 2") == taken("best.json")
+    expect read_file("best.json") == saved
+
+    edited = each(saved.replace("750", "751"), saved + "\n", "")
+    write_file("best.json", edited)
+    expect save_as("best.json") == taken("best.json")
+    expect read_file("best.json") == edited
+  })
+}
+
+test "two runs at once that save one file end as if they had taken turns" with scenarios {
+  with_tool(() => {
+    write_file("f.json", chamfered_json)
+    command = "f.json -n 1 --add-supports 1 --save best.json"
+    check_concurrent("{command} --out one", "{command} --out other --seed {each(1, 2, 3)}")
+  })
+}
+
+test "a kill, a power cut or a failing disk leaves all of the saved fixture or none"
+    with scenarios {
+  with_tool(() => {
+    write_file("f.json", chamfered_json)
+    check_all_or_nothing(
+      "f.json -n 1 --add-supports 1 --save best.json --out pictures",
+      reads: ["best.json -n 1 --out check"],
+      ignored_files: ["pictures/board-0001.svg", "check/board-0001.svg"],
+    )
   })
 }

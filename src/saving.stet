@@ -22,9 +22,17 @@ pub BadFile is Shown {
 // it, since they may have edited or adopted it.
 pub fn save(fixture: Fixture, path: Path, gallery: Gallery) {
   if gallery.reserves(path) { fail BadFile.reserved(path) }
-  io.save_new(path, file_contents(fixture)) catch io.Error { reason: :exists, .. } {
-    fail BadFile.taken(path)
+  contents = file_contents(fixture)
+  io.save_new(path, contents) catch io.Error { reason: :exists, .. } {
+    // A command that's run again has nothing to replace.
+    if not holds(path, contents) { fail BadFile.taken(path) }
   }
+}
+
+// It reads nothing but a plain file of the right size, since a pipe could keep it waiting.
+fn holds(path: Path, contents: [u8]) -> Bool {
+  stat = io.stat(path) else return false
+  stat.kind is :file and stat.size == contents.size and io.read(path) == contents
 }
 
 // Whether a run on this file would have exactly this fixture.
