@@ -62,6 +62,7 @@ pub spec fn appends(batch: Batch, given: Batch, added: [Point]) -> Bool {
     and new.stroke == had.stroke
     and new.warp == had.warp
     and new.tilt == had.tilt
+    and new.site_rules == had.site_rules
 }
 
 // Judges layouts on the batch's first `count` boards.

@@ -68,6 +68,13 @@ fn check_boards(given: Batch, count: BoardCount, request: Request?, folder: Path
 
   claim before report_on(batch, _, _, _) { is_no_worse(batch, given, count) }
 
+  // Nothing is printed until the fixture that's reported on has been saved, if that was asked for.
+  claim never uses Stdout except [report_on]
+  claim before saving.save(_, path, _) { save_as == path and saving.save never called }
+  claim before report_on(batch, _, _, _) {
+    if request is not none and save_as is some(path) { saving.save(batch.fixture, path) returned _ }
+  }
+
   // A search can take a while, so a folder that can't be used has to stop the run before it.
   var gallery = Gallery(folder)
   if request is some(wanted) {

@@ -21,6 +21,14 @@ pub BadFile is Shown {
 // The file appears whole or not at all. One that's already there is the user's, even if a run saved
 // it, since they may have edited or adopted it.
 pub fn save(fixture: Fixture, path: Path, gallery: Gallery) {
+  // No file is removed or replaced, and the only one that's made is this fixture's.
+  claim never uses files except [files.read, io.save_new]
+  claim before io.save_new(saved, bytes, _) { saved == path and reads_as(bytes, fixture) }
+  claim if succeeds {
+    io.save_new returned _
+      or any io.read(from, _) returned found { from == path and reads_as(found, fixture) }
+  }
+
   if gallery.reserves(path) { fail BadFile.reserved(path) }
   contents = file_contents(fixture)
   io.save_new(path, contents) catch io.Error { reason: :exists, .. } {
@@ -31,6 +39,10 @@ pub fn save(fixture: Fixture, path: Path, gallery: Gallery) {
 
 // It reads nothing but a plain file of the right size, since a pipe could keep it waiting.
 fn holds(path: Path, contents: [u8]) -> Bool {
+  claim if succeeds and result {
+    any io.read(from, _) returned found { from == path and found == contents }
+  }
+
   stat = io.stat(path) else return false
   stat.kind is :file and stat.size == contents.size and io.read(path) == contents
 }
