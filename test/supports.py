@@ -14,9 +14,13 @@ SVG = "{http://www.w3.org/2000/svg}"
 
 
 def run(fixture, boards, *options):
-    """Returns the report, and the marks in each picture."""
     Path("fixture.json").write_text(json.dumps(fixture))
-    command = [os.environ["PROGRAM"], "fixture.json", "--out", "out", "-n", str(boards), *options]
+    return run_file("fixture.json", boards, *options)
+
+
+def run_file(path, boards, *options):
+    """Returns the report, and the marks in each picture."""
+    command = [os.environ["PROGRAM"], path, "--out", "out", "-n", str(boards), *options]
     report = subprocess.run(command, check=True, stdout=subprocess.PIPE, encoding="utf-8").stdout
     pictures = [ElementTree.parse(path) for path in sorted(Path("out").iterdir())]
     assert len(pictures) == boards
@@ -41,8 +45,10 @@ def squared_distance(one, other):
 
 def suggest(fixture, boards, most):
     """Checks the rules that must always hold, and returns the new supports and the time taken."""
+    saved = Path("saved.json")
+    saved.unlink(missing_ok=True)
     start = time.monotonic()
-    report, marks = run(fixture, boards, "--add-supports", str(most))
+    report, marks = run(fixture, boards, "--add-supports", str(most), "--save", saved)
     seconds = time.monotonic() - start
     added = [json.loads(at) for at in re.findall(r"^Add (\[.*\])", report, re.M)]
 
@@ -55,6 +61,9 @@ def suggest(fixture, boards, most):
 
     rest = report[report.index("Board 1:") :]
     assert run(plus(fixture, added), boards) == (rest, marks)
+    whole = {**plus(fixture, added), "new_supports": {"keep_out_mm": [], **rules}}
+    assert json.loads(saved.read_bytes()) == whole
+    assert run_file(saved, boards) == (rest, marks)
     assert rank(rest) <= rank(run(fixture, boards)[0])
     return added, seconds
 
@@ -89,3 +98,18 @@ assert len(added) == 5 and seconds < 60, (added, seconds)
 corners = [[5, 5], [394, 5], [394, 244], [5, 244]]
 assert len(suggest(rectangle(399, 249, corners, 20, 30, 1, 1), 2, 2)[0]) == 2
 assert len(suggest(rectangle(399, 249, corners, 300, 30, 20, 3), 10, 20)[0]) > 10
+
+# A fixture with many probes is saved whole.
+suggest(rectangle(399, 249, corners, 10_000, 30, 100, 0.001), 1, 1)
+
+# Nothing is saved through a pipe, a link to a picture or a link to the pictures' folder.
+os.mkfifo("pipe")
+os.symlink("out/board-0001.svg", "picture")
+os.symlink("out", "folder")
+Path("fixture.json").write_text(json.dumps(small))
+for name in ("pipe", "picture", "folder/board-0002.svg", "out"):
+    options = ["--out", "out", "-n", "1", "--add-supports", "1", "--save", name]
+    command = [os.environ["PROGRAM"], "fixture.json", *options]
+    result = subprocess.run(command, capture_output=True, encoding="utf-8", timeout=60)
+    assert (result.returncode, result.stdout) == (3, "") and name in result.stderr, result
+    assert os.listdir("out") == []
