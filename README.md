@@ -24,8 +24,8 @@ That saves board-0001.svg and board-0002.svg in out/boards, and prints:
 `-n` is 100 by default, and `--seed N` gives other boards. **An earlier run's board-NNNN.svg files
 in the folder are removed first.** If anything else there has such a name, the run stops and changes
 nothing. It does the same if another run is using the folder. The exit code is 0 whether or not
-probes fail, 2 for bad input, and 3 if the folder can't be used, or a picture or the report can't be
-written.
+probes fail, 2 for bad input, and 3 if the folder can't be used, or a picture, the report or a saved
+fixture can't be written.
 
 A board is *tipped* if any probe's height on it is further from zero than 3 × `warp_um` + `tilt_um`,
 whatever the strokes are. If any board is, the exit code is still 0, but the report ends like this:
@@ -49,8 +49,7 @@ whatever the strokes are. If any board is, the exit code is still 0, but the rep
     Fresh boards 101 to 200: 34 failed as given, 0 with the new supports.
 
 The rest of the report, and the pictures, are for the suggested layout. Keep-outs are hatched, and
-new supports are purple squares. Your file isn't changed, so to adopt the suggestion, append its
-positions to `supports_mm` in order.
+new supports are purple squares. Your file isn't changed.
 
 Layouts are judged on the run's own boards. The better one has fewer tipped boards, then fewer
 failed boards, then fewer failures, so a suggestion may fail more boards in order to tip fewer. The
@@ -63,6 +62,23 @@ tries as many new ones.
 The time grows with the sites, the probes, the boards and K. Five supports for a 300 by 200 mm
 board, with 1,000 probes, 12 supports, a 5 mm grid and 100 boards, take about 6 seconds on four
 cores.
+
+## Adopting a suggestion
+
+Add `--save FILE`, and use that fixture from then on:
+
+    tmp/main examples/controller.json --out out/boards --add-supports 3 --save out/best.json
+    tmp/main out/best.json --out out/boards
+
+The saved fixture is yours with the new supports at the end of `supports_mm`, in the table's order,
+and it's saved even if none is added. Positions are rounded to the micrometre. With the same seed
+and number of boards, it gives the rest of the first run's report, and the same marks.
+
+`--save` needs `--add-supports`. A relative FILE starts from the folder that you run the command in.
+It may be in the pictures' folder, though not under a picture's name, and no other folder is made
+for it. **A file that's already there is never replaced,** so use a new name for each suggestion. If
+FILE holds anything but exactly what would be saved, or can't be written, the run exits with 3 after
+its search, prints no report and leaves no half-written FILE.
 
 ## The fixture file
 
@@ -132,11 +148,17 @@ Proved:
 - The boards that are reported and drawn are those of the given fixture and seed, with the new
   supports appended. That the printed positions read back exactly, and so give the same report and
   marks without the option, is only tested.
+- With `--save`, no report is printed until FILE has been saved as a new file, or found to be there
+  already, with the fixture that's reported on. That rests on the check of a saved fixture, below.
+  Saving it removes and replaces no file of yours, and makes no folder.
 
 Checked on every picture, before it's saved: its text has as many marks, in all and of each class,
 as the board has probes outside their strokes. If not, the run stops with no summary. It's proved
 that the drawing holds a mark for each failure, so this is there to catch a stray or damaged one.
 That the marks are valid SVG, in the right places and in front of the contours, is only tested.
+
+Checked on every saved fixture, before it's saved: its text reads back as exactly the suggested
+fixture, down to which probes have their own stroke. If not, the run stops with no report.
 
 Only tested:
 - The size and smoothness of the warp, the plane that it's measured from, and that each tilt is
@@ -149,6 +171,9 @@ Only tested:
   They're compared with slow models. So are the search's quick scores, which have to match exactly.
 - The margins, the table's other rows, and the text of the suggestion.
 - Each board's lines in the report, and the table of probes.
+- That running a saved fixture gives the same report and marks, and that `--save` changes no report
+  or picture. Also the file's spacing, which names are refused, and that a kill, a power cut or a
+  failing disk leaves it whole or absent.
 - That a run that stops early prints no warning.
 - That a run keeps other runs out of its folder until it ends.
 - Reading the command line and the fixture, and refusing a bad one, including a repeated name.
