@@ -118,62 +118,70 @@ The model leaves out gravity, the probes' own force, and the stiffness of the pa
 
 ## What's proved, and what's tested
 
-Proved:
-- Each probe on each board gets exactly one class, from its height and its stroke alone, and a
-  height at either end is touching. That height is the warp plus the tilt at the probe.
+The proofs start from the fixture and the options as they were read, and reading them is only
+tested. Those about files assume that no other program changes the same files during the run.
+
+Proved, about a board:
+- Each probe gets exactly one class, from its height and its stroke alone, and a height at either
+  end is touching. That height is the warp plus the tilt at the probe.
 - Warp is exactly zero at every support. The code returns zero there outright, and it's only tested
   that the surface around a support comes down to meet it.
-- Tilt never moves a point of the board by more than the tolerance.
+- Tilt never moves a point of the board by more than `tilt_um`.
 - A board's tilt, and its shape before it's pinned, depend only on the seed, its number, the
   outline, `warp_um` and `tilt_um`. So layouts with other supports or probes get the same boards.
-  That the shape is as warped as `warp_um` says is only tested.
-- A run that finishes saves the picture of each board in turn, under its own name, and then prints
-  the summary. The summary's failures, and its counts of bottomed out and lost, equal the marks in
-  those files. Its boards with failures are the files that have any mark. This rests on the check
-  below, and doesn't cover another program that changes the folder. Joining the folder and a name
-  into a path is only tested.
-- Before that, it removes each file in the folder that it takes for an earlier picture, by both its
-  name and its contents, and no other. Which names and contents it takes for a picture's is only
-  tested. A picture is saved only under a name that was just found to be free.
-- The summary ends with the warning exactly when some board of the run is tipped, and its count is
-  the number of tipped boards. The totals and the table come before it, whole, and the rules above
-  hold with or without it. The rest of its text, such as the height, probe and board that it names,
-  is only tested.
-- Each new support is on the grid and on the board, outside every keep-out, and at least the
-  clearance from every probe, every other support, new or given, and every edge. There are at most
-  K. Telling a shape's inside from its outside, and listing its edges, are only tested.
-- On the run's boards, the suggested layout is never worse than the given one. The counts of boards
-  and failures for the table's first and last rows, and for the fresh line, are those of their
-  layouts. Suggesting nothing would satisfy all that: that the best site is chosen is only tested.
-- The boards that are reported and drawn are those of the given fixture and seed, with the new
-  supports appended. That the printed positions read back exactly, and so give the same report and
-  marks without the option, is only tested.
-- With `--save`, no report is printed until FILE has been saved as a new file, or found to be there
-  already, with the fixture that's reported on. That rests on the check of a saved fixture, below.
-  Saving it removes and replaces no file of yours, and makes no folder.
 
-Checked on every picture, before it's saved: its text has as many marks, in all and of each class,
-as the board has probes outside their strokes. If not, the run stops with no summary. It's proved
-that the drawing holds a mark for each failure, so this is there to catch a stray or damaged one.
-That the marks are valid SVG, in the right places and in front of the contours, is only tested.
+Proved, about a run:
+- A run that finishes has saved one picture of each board, under its own name, before it prints the
+  summary.
+- The summary's counts of failures, bottomed out and lost equal the marks in those pictures. Its
+  boards with failures are the pictures that have a mark. This rests on the check of each picture,
+  below.
+- The summary ends with the warning exactly when some board of the run is tipped, and the warning
+  has the right number of tipped boards. The totals and the table still come before it, whole.
+- A run first removes the files in the folder that it takes for earlier pictures, and no others. It
+  then saves a picture only under a name that's free. Telling a picture from a file of yours is only
+  tested, and goes by the name and how the file begins. **So a picture that you've edited is removed
+  too,** and so is an empty file with a picture's name.
 
-Checked on every saved fixture, before it's saved: its text reads back as exactly the suggested
-fixture, down to which probes have their own stroke. If not, the run stops with no report.
+Proved, about a suggestion:
+- There are at most K new supports. Each is on the grid and on the board, and outside every
+  keep-out. It's at least the clearance from every probe, every other support, new or given, and
+  every edge. Telling a shape's inside from its outside, and listing its edges, are only tested.
+- On the run's boards, the suggested layout is never worse than yours, going by tipped boards first,
+  then failed boards, then failures. Suggesting nothing would meet that too: that the best site is
+  chosen is only tested.
+- Boards and failures are counted correctly for the table's first and last rows, and for the fresh
+  line. Printing those counts, and the new supports' positions, is only tested.
+- The summary and the pictures are for your fixture and seed, with the new supports added.
+- With `--save`, nothing is printed until FILE holds that same fixture, either as a new file or
+  because it did already. This rests on the check of each saved fixture, below. Saving FILE removes
+  and replaces no file of yours, and makes no folder.
+
+Checked on every run, which stops if a check fails:
+- Before a picture is saved, its text must have as many marks, in all and of each class, as the
+  board has failures. If not, there's no summary.
+- Before a fixture is saved, its text must read back as exactly the suggested fixture, down to which
+  probes have their own stroke. If not, there's no report.
 
 Only tested:
-- The size and smoothness of the warp, the plane that it's measured from, and that each tilt is
-  equally likely.
+- That a board is as warped as `warp_um` says, how smooth it is, the plane that its warp is measured
+  from, and that each tilt is equally likely.
 - The bending. It's compared with a textbook thin-plate spline, to within a micrometre, on wide
-  boards and narrow strips. Supports in a line, or almost in one, have tests of their own.
+  boards and narrow strips. Supports in a line, or almost in one, have tests of their own. **That
+  spline ignores slots and holes,** so a support holds the board on the far side of a gap too.
 - That a seed gives the heights that it gave before, including in the example above.
+- That the marks are valid SVG, in the right places and in front of the contours.
 - The rest of a picture: its outline, supports, keep-outs, contours, scale, key, caption and labels.
 - That no site is missed, which one each step takes, when the steps stop and how many are kept.
   They're compared with slow models. So are the search's quick scores, which have to match exactly.
 - The margins, the table's other rows, and the text of the suggestion.
-- Each board's lines in the report, and the table of probes.
-- That running a saved fixture gives the same report and marks, and that `--save` changes no report
-  or picture. Also the file's spacing, which names are refused, and that a kill, a power cut or a
-  failing disk leaves it whole or absent.
+- Each board's lines in the report, the table of probes, and the height, probe and board that the
+  warning names.
+- That you get the same report and marks by running a saved fixture, or by adding the printed
+  positions to your own.
+- That `--save` changes no report or picture. Also FILE's spacing, which names are refused, and that
+  a kill, a power cut or a failing disk leaves it whole or absent.
+- Joining the folder and a picture's name into a path.
 - That a run that stops early prints no warning.
 - That a run keeps other runs out of its folder until it ends.
-- Reading the command line and the fixture, and refusing a bad one, including a repeated name.
+- Refusing a bad command line or fixture, including a repeated name.
