@@ -1,5 +1,73 @@
 # Reviews
 
+## 2027-01-07, of de8c566
+
+A second review, of what the one below left out. Two small bugs, and five things for the owner to
+decide. The first of those five could do the most harm. No panic or miscount was found. The earlier
+review's findings weren't tried again, and no code has changed since.
+
+Tried on the built program:
+- Pictures in Chromium, including hovering. On 300 boards, each of 21,822 probes was in the contour
+  band of its height, to within 2 µm.
+- 4,000 outlines on a 4 by 4 grid, so full of touching and overlapping edges. Those that were
+  refused matched a separate model. Reversing an outline or repeating its first corner changed no
+  height, and moving a slit changed them by 1 µm at most.
+- 3,300 boards from 33 seeds. No two were alike, and heights had no bias up or down. On 100 boards
+  with no supports or tilt, a 2 mm grid of probes measured 750 to 752 µm of a `warp_um` of 750.
+- Read-only folders and files, Ctrl-C and other signals, a folder replaced during a run, paths with
+  `..` or bytes that aren't UTF-8, invisible names, and JSON with a byte-order mark, a repeated
+  field or NaN. Disks that ignore case still weren't tried.
+- Large inputs of other kinds: 20,000 corners (7 s), 1,000 supports (7 s) and 12,000 boards (31 s).
+  Adding one support took 26 s beside 200 others, and 28 s among 2,000 round keep-outs.
+
+Unless it says otherwise, a case below has the outline `[[0,0],[160,0],[160,100],[0,100]]`, the
+supports `[[5,5],[155,5],[155,95],[5,95]]`, a probe at `[80,50]`, a stroke of -350 to 400, `warp_um`
+750, `tilt_um` 100, and the default seed and number of boards.
+
+### Bugs
+
+1. **A failed probe's name can hide a touching probe, which hovering then can't name.** Run
+   `warpcheck examples/controller.json -o out`, and open board-0016.svg in Chromium.
+   - Right: J1.1 has a dot at `[30,7]`, and hovering there gives "J1.1 touching at -333 µm".
+     NOTES.md says "Hovering names any probe."
+   - Seen: no dot shows, and the name "J1.2" is where J1.1 should be. No position of the pointer
+     reaches J1.1. That happens to 17 probes, in 16 of the run's 32 pictures with failures. It hits
+     the neighbors of failed probes, which are often the nearest to failing. The counts are right.
+
+2. **A folder that can't be written doesn't stop the run before its search.** As a user who is bound
+   by permissions, run `mkdir ro; chmod 555 ro`, and then
+   `warpcheck examples/controller.json -o ro --add-supports 3 --save best.json`.
+   - Right: exit code 3 at once, and no output. NOTES.md says that "a folder that can't be used
+     stops it at once, with nothing printed."
+   - Seen: it does the whole search, saves best.json and prints the suggestion, from "Sites: 368" to
+     the fresh line. Only then does it exit with 3 and `"ro/board-0001.svg": access is denied`. With
+     500 probes, 14,264 sites and K = 5, that took 15 s. If the folder holds earlier pictures, the
+     run does stop at once.
+
+### For the owner to decide
+
+1. **Should a part of the outline with no width count as board?** It does, with no warning, and it
+   takes most of the warp. The plain rectangle fails 38 boards. Add one stray corner, out and back:
+   `[[0,0],[160,0],[160,50],[320,50],[160,50],[160,100],[0,100]]`. The area is the same, but only 3
+   boards fail. The rectangle's own warp is then 257 µm at the median and as little as 77, though
+   NOTES.md says that every board gets all of `warp_um`. The pictures show the stray line, and the
+   report doesn't.
+2. **Should a run notice that its folder was replaced?** Pause the example with `-o out -n 400`,
+   rename out, run it with `-o out -n 5 --seed 9`, and resume the first. Both exit with 0, and out
+   held 259 pictures from two seeds, which match neither summary. README.md names this gap.
+3. **Should a read-only picture be removed?** After `chmod 444 out/board-0004.svg`, a run with
+   `-n 2` removes it with no message, though `rm` would ask first. This goes with the earlier
+   review's question about edited pictures.
+4. **Should the slit to a hole keep new supports away?** It counts as an edge, though a real board
+   has no slit. Cut a hole from `[60,30]` to `[100,70]`, and use probes at `[30,62]` and `[50,38]`,
+   a stroke of -200 to 200, a 5 mm grid and a 6 mm clearance. With the slit along y = 50 from the
+   right, `--add-supports 1` suggests `[40, 50]`, with a margin of +65. From the left, it suggests
+   `[40, 60]`, with +26.
+5. **Should rounding put a point off a slanted edge?** With the outline
+   `[[0,0],[123.8254,0],[0,123.8254]]`, a support at `[61.9127,61.9127]` is exactly on the edge, but
+   is refused as "off the board". NOTES.md says both that the edge counts and that positions are
+   rounded.
+
 ## 2027-01-07, of 6a1682b
 
 Two small bugs, and five things for the owner to decide. The first of those five could do the most
