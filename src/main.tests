@@ -1059,3 +1059,60 @@ test "a kill, a power cut or a failing disk leaves all of the saved fixture or n
     )
   })
 }
+
+// The words in capitals are for `board_json` to fill in.
+const plain_json = `
+  {
+    "outline_mm": OUTLINE,
+    "supports_mm": SUPPORTS,
+    "stroke_um": {"low": -350, "high": 400},
+    "warp_um": 750,
+    "tilt_um": 100,
+    "probes": [PROBES]
+  }
+  `
+
+const plain_outline = "[[0, 0], [160, 0], [160, 100], [0, 100]]"
+const plain_supports = "[[5, 5], [155, 5], [155, 95], [5, 95]]"
+
+// The probes are named TP1, TP2 and so on.
+fn board_json(outline: Str, supports: Str, probes: [Str]) -> Text {
+  entries = List.filled_by(probes.size, i => "\{\"name\": \"TP{i + 1}\", \"at_mm\": {probes[i]}}")
+  plain_json
+    .replace("OUTLINE", outline)
+    .replace("SUPPORTS", supports)
+    .replace("PROBES", entries.join(", "))
+}
+
+fn plus_new_supports(source: Str, rules: Str) -> Text {
+  source.replace(`"probes":`, "\"new_supports\": \{{rules}}, \"probes\":")
+}
+
+fn expect_stray(source: Str, field: Str, stretch: Str, shape: Str) {
+  reason = "has a stretch from {stretch} with {shape} on neither side; look for a stray corner"
+  with_tool(() => {
+    write_file("f.json", source)
+    expect run("f.json -n 1") == refusal("{field}: {reason}")
+  })
+}
+
+test "an outline with a stray corner is refused, even if rounding took its width" with scenarios {
+  back = each("50", "50.0004")
+  outline = "[[0, 0], [160, 0], [160, 50], [320, 50], [160, {back}], [160, 100], [0, 100]]"
+  source = board_json(outline, plain_supports, ["[80, 50]"])
+  expect_stray(source, "outline_mm", "[160, 50] to [320, 50]", "the board")
+}
+
+test "two parts that are joined by a line are refused" with scenarios {
+  outline = "[[0, 0], [60, 0], [60, 50], [100, 50], [100, 0], [160, 0], "
+    + "[160, 100], [100, 100], [100, 50], [60, 50], [60, 100], [0, 100]]"
+  source = board_json(outline, plain_supports, ["[30, 50]"])
+  expect_stray(source, "outline_mm", "[60, 50] to [100, 50]", "the board")
+}
+
+test "a keep-out with an edge that overshoots its corner is refused" with scenarios {
+  rules = `"grid_mm": 10, "clearance_mm": 4, `
+    + `"keep_out_mm": [[[20, 20], [60, 20], [40, 20], [40, 40], [20, 40]]]`
+  source = plus_new_supports(board_json(plain_outline, plain_supports, ["[80, 50]"]), rules)
+  expect_stray(source, "new_supports.keep_out_mm[0]", "[40, 20] to [60, 20]", "the keep-out")
+}
