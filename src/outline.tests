@@ -1,5 +1,5 @@
 import math { tau }
-import ./samples { l_shape, points }
+import ./samples { l_shape, points, small_shapes }
 
 test "an L has its edges and its inside, but not its notch" {
   x = each(-1, 0, 1, 79_999, 80_000, 80_001, 160_000, 160_001)
@@ -86,11 +86,29 @@ fn turns_around(corners: [Point], x: F64, y: F64) -> Int {
   (angle / tau).round().to_int() else panic("angles are finite")
 }
 
+// Whether there's an inside just to the left or the right, this share of the way along the edge.
+fn Edge.borders(self, corners: [Point], share: F64) -> Bool {
+  (run, rise) = (F64(@to.x - @from.x), F64(@to.y - @from.y))
+  (x, y) = (F64(@from.x) + share * run, F64(@from.y) + share * rise)
+  [1e-4, -1e-4].any(step => turns_around(corners, x - step * rise, y + step * run) != 0)
+}
+
+// On the grids below, every stretch between two corners has one of these, and no corner is at one.
+const shares = [0.1, 0.4, 0.6, 0.9]
+
+fn has_inside_all_along(corners: [Point]) -> Bool {
+  edges_of(corners).all(edge => {
+    edge.from == edge.to or shares.all(share => edge.borders(corners, share))
+  })
+}
+
 type Cell = Int where 0 <= it < 9
 type Cells = List<Cell> where it.size <= 8
 
 // With so few places for corners, edges often touch or overlap.
-test "an outline is accepted just when it goes once around some area" (cells: Cells) {
+test "an outline is accepted just when it goes once around some area, and nowhere else" (
+  cells: Cells,
+) {
   corners = cells.map(cell => Point { x: cell % 3, y: cell / 3 })
   if has_crossing(edges_of(corners)) {
     expect Outline(corners) fails :crossing
@@ -105,7 +123,23 @@ test "an outline is accepted just when it goes once around some area" (cells: Ce
   _ = turns.swap_remove(0)
   match turns.keys() {
     [] => expect Outline(corners) fails :no_area
-    [1] | [-1] => expect Outline(corners) succeeds
+    [1] | [-1] if has_inside_all_along(corners) => expect Outline(corners) succeeds
+    [1] | [-1] => expect Outline(corners) fails
     else => expect Outline(corners) fails :crossing
+  }
+}
+
+// A detour may be a slit, or run along an edge, or leave the board, or do each for part of its way.
+test "a detour out and back is accepted just when it has the inside beside it all the way" {
+  corners = each(small_shapes())
+  start = each(0..corners.size)
+  tip = Point { x: each(0..=4), y: each(0..=4) }
+  detour = corners[..start + 1] + [tip] + corners[start..]
+  if has_crossing(edges_of(detour)) { return }
+
+  if has_inside_all_along(detour) {
+    expect Outline(detour) succeeds
+  } else {
+    expect Outline(detour) fails
   }
 }
