@@ -7,6 +7,15 @@ pub type Coordinate = Int where -max_length <= it <= max_length
 pub type Length = Int where 1 <= it <= max_length
 pub data Point { x: Coordinate, y: Coordinate }
 
+type Millimetres = Decimal(3)
+
+// As it's written in a fixture file.
+pub fn position(point: Point) -> Text { "[{millimetres(point.x)}, {millimetres(point.y)}]" }
+
+pub fn millimetres(micrometres: Int) -> Text {
+  Millimetres.units(micrometres).text().without_trailing_zeros()
+}
+
 pub spec fn are_apart(one: Point, other: Point, distance: Int) -> Bool {
   square(one.x - other.x) + square(one.y - other.y) >= square(distance)
 }

@@ -1,5 +1,6 @@
 import math { tau }
-import ./samples { l_shape, points, small_shapes }
+import ./fixture { parse }
+import ./samples { fixture_json, l_shape, points, small_shapes }
 
 test "an L has its edges and its inside, but not its notch" {
   x = each(-1, 0, 1, 79_999, 80_000, 80_001, 160_000, 160_001)
@@ -142,4 +143,20 @@ test "a detour out and back is accepted just when it has the inside beside it al
   } else {
     expect Outline(detour) fails
   }
+}
+
+test "a position is in exact millimetres, without trailing zeros" {
+  expect position(Point { x: 100_000, y: 0 }) == "[100, 0]"
+  expect position(Point { x: -500, y: 12_340 }) == "[-0.5, 12.34]"
+  expect position(Point { x: 1, y: -1_000_000_000 }) == "[0.001, -1000000]"
+}
+
+test "a fixture file reads a position back exactly" (x: Coordinate, y: Coordinate) {
+  source = fixture_json
+    .replace(
+      "[0, 0], [160, 0], [160, 100], [0, 100]",
+      "[-1e6, -1e6], [1e6, -1e6], [1e6, 1e6], [-1e6, 1e6]",
+    )
+    .replace("[5, 95]", position(Point { x, y }))
+  expect parse(source).supports[3] == Point { x, y }
 }

@@ -3,7 +3,7 @@ import unicode
 import ./advice { Advice, FreshBoards }
 import ./board { Board, Reading }
 import ./contact { Stroke }
-import ./outline { Point }
+import ./outline { position }
 import ./score { Score }
 import ./summary { Summary, Tally }
 
@@ -31,15 +31,6 @@ fn fresh_line(boards: FreshBoards?) -> Text {
   fresh = boards else return "No support added."
   "Fresh boards {fresh.first} to {fresh.last}: {fresh.failed_as_given} failed as given, "
     + "{fresh.failed_as_advised} with the new supports."
-}
-
-type Millimetres = Decimal(3)
-
-// As it's written in a fixture file.
-pub fn position(point: Point) -> Text { "[{millimetres(point.x)}, {millimetres(point.y)}]" }
-
-pub fn millimetres(micrometres: Int) -> Text {
-  Millimetres.units(micrometres).text().without_trailing_zeros()
 }
 
 pub fn board_lines(board: Board) -> Text {

@@ -17,14 +17,34 @@ pub fn l_shape() -> Outline {
 // The corners of some awkward boards, which are 4 µm each way.
 pub fn small_shapes() -> List<List<Point>> {
   slot: List<(Int, Int)> = [(0, 0), (4, 0), (4, 1), (1, 1), (1, 2), (4, 2), (4, 4), (0, 4)]
-  slit_to_hole: List<(Int, Int)> =
-    [(0, 0), (4, 0), (4, 4), (0, 4), (0, 0), (2, 2), (2, 3), (3, 3), (3, 2), (2, 2)]
-  slit_to_notch: List<(Int, Int)> =
-    [(0, 0), (4, 0), (4, 1), (3, 2), (1, 2), (3, 2), (4, 3), (4, 4), (0, 4)]
+  slit_to_hole: List<(Int, Int)> = [
+    (0, 0),
+    (4, 0),
+    (4, 4),
+    (0, 4),
+    (0, 0),
+    (2, 2),
+    (2, 3),
+    (3, 3),
+    (3, 2),
+    (2, 2),
+  ]
+  slit_to_notch: List<(Int, Int)> = [
+    (0, 0),
+    (4, 0),
+    (4, 1),
+    (3, 2),
+    (1, 2),
+    (3, 2),
+    (4, 3),
+    (4, 4),
+    (0, 4),
+  ]
   corners_touch: List<(Int, Int)> = [(0, 0), (2, 0), (2, 2), (4, 2), (4, 4), (2, 4), (2, 2), (0, 2)]
   corner_on_edge: List<(Int, Int)> = [(0, 0), (4, 0), (4, 4), (2, 0), (0, 3)]
-  [slot, slit_to_hole, slit_to_notch, corners_touch, corner_on_edge]
-    .map(corners => corners.map(((x, y)) => Point { x, y }))
+  [slot, slit_to_hole, slit_to_notch, corners_touch, corner_on_edge].map(
+    corners => corners.map(((x, y)) => Point { x, y })
+  )
 }
 
 // A board that's held near its corners, with one probe on a support and two far from any.

@@ -4,8 +4,7 @@ import json
 import ./contact { Stroke }
 import ./fixture { Fixture, Probe, SiteRules, parse }
 import ./gallery { Gallery }
-import ./outline { Point }
-import ./report { millimetres, position }
+import ./outline { millimetres, position }
 
 pub type BadFile = taken(path: Path) | reserved(path: Path)
 
