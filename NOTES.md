@@ -26,7 +26,9 @@
 ## Other rules
 - Positions are rounded to the nearest micrometre. No length may be over a kilometre either way.
 - A probe or a support must be on the board, and its edge counts. An outline needs an area, and its
-  edges can't cross, even at a corner. They may touch, so a slit can lead to a hole.
+  edges can't cross, even at a corner. They may touch, so a slit can lead to a hole. Once it's
+  rounded, every stretch of it needs the board on at least one side, and the refusal gives the two
+  ends of a stretch that has none. Crossing edges, or having no area, are reported before that.
 - Any number of supports will do, even none, or several in one place or in a line. A board shifts
   and leans onto its supports before it bends, so one, two or three don't bend it at all, unless the
   three are in a line. Supports that are exactly in a line don't lean it across that line.

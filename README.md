@@ -96,7 +96,11 @@ its search, prints no report and leaves no half-written FILE.
       ]
     }
 
-- `outline_mm` has the board's corners in order, seen from above with y going up.
+- `outline_mm` has the board's corners in order, seen from above with y going up. A slit may lead to
+  a hole, and parts may touch at a point. An outline or a keep-out is refused if, once it's rounded
+  to the micrometre, any stretch of it has its inside on neither side, as when it goes out to a stray
+  corner and back. **A sliver of any width still counts as board,** so a long one takes much of the
+  warp, and can hide failures.
 - Each probe needs its own `name`. Names that differ only by white space at their ends, such as
   "TP1" and "TP1 ", count as one, and the later probe is refused. Any other difference, such as case
   or a space inside, makes two names, even if they look alike.
@@ -184,4 +188,4 @@ Only tested:
 - Joining the folder and a picture's name into a path.
 - That a run that stops early prints no warning.
 - That a run keeps other runs out of its folder until it ends.
-- Refusing a bad command line or fixture, including a repeated name.
+- Refusing a bad command line or fixture, including a repeated name or a stray corner.

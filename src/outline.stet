@@ -81,16 +81,20 @@ fn Bounds.spot_at(self, x: F64, y: F64) -> Spot {
   }
 }
 
-// A polygon whose edges don't cross. Its corners may go around in either direction.
+// A polygon whose edges don't cross, and have its inside beside them all the way. Its corners may
+// go around in either direction.
 pub type Outline { pub readonly corners: List<Point>, pub readonly bounds: Bounds }
 
-pub type BadOutline = no_area | crossing
+pub type BadOutline = no_area | crossing | stray(from: Point, to: Point)
 
 // `shape` is what the corners were meant to go around.
 pub fn BadOutline.message(self, shape: Str) -> Text {
   match self {
     :no_area => "needs an area, with three corners that aren't in one line"
     :crossing => "has edges that cross; list the corners in order around {shape}"
+    :stray(from, to) =>
+      "has a stretch from {position(from)} to {position(to)} with {shape} on neither side; "
+        + "look for a stray corner"
   }
 }
 
@@ -104,6 +108,8 @@ pub fn Outline.new(corners: [Point]) -> Outline {
     [1] | [-1] => {}
     else => fail BadOutline.crossing
   }
+
+  if stray_stretch(edges) is some(stray) { fail BadOutline.stray(stray.from, stray.to) }
 
   var left = corners[0].x, right = left, bottom = corners[0].y, top = bottom
   for corner in corners {
@@ -221,8 +227,11 @@ fn edges_of(corners: [Point]) -> List<Edge> {
 
 // Returns 1 if the point is to the left as you walk along the edge, -1 if it's to the right, and 0
 // if it's in line.
-fn Edge.side(self, point: Point) -> Int {
-  ((@to.x - @from.x) * (point.y - @from.y) - (@to.y - @from.y) * (point.x - @from.x)).sign()
+fn Edge.side(self, point: Point) -> Int { @across(point).sign() }
+
+// The point's distance to the left of the edge's line, times the edge's length.
+fn Edge.across(self, point: Point) -> Int {
+  (@to.x - @from.x) * (point.y - @from.y) - (@to.y - @from.y) * (point.x - @from.x)
 }
 
 fn Edge.contains(self, point: Point) -> Bool {
@@ -334,5 +343,75 @@ fn windings(edges: [Edge]) -> List<Int> {
 }
 
 fn Edge.upward(self) -> Edge {
-  if @from.y <= @to.y { self } else { Edge { from: @to, to: @from } }
+  if @from.y <= @to.y { self } else { @reversed() }
+}
+
+fn Edge.reversed(self) -> Edge { Edge { from: @to, to: @from } }
+
+// Returns a stretch from one corner to another that has the inside on neither side of it.
+fn stray_stretch(edges: [Edge]) -> Edge? {
+  // Such a stretch is gone over in both directions, which quickly rules out most edges.
+  ways_back = Set.of(edges.filter_map(edge => edge.reversed().course()))
+  stray = try edges.first_where(edge => {
+    edge.course() is some(course) and ways_back.has(course) and edge.goes_outside(edges)
+  })
+
+  // No edges cross, so what's beside this one can only change at a corner.
+  stops = edges.map(edge => edge.from).filter(corner => stray.contains(corner))
+  edges_of(stops.sorted_by(stop => (stop.x, stop.y))).first_where(part => part.goes_outside(edges))
+}
+
+// This is the same for all the edges that go one way along one line.
+fn Edge.course(self) -> (Int, Int, Int)? {
+  if @from == @to { return none }
+
+  (run, rise) = (@to.x - @from.x, @to.y - @from.y)
+  steps = run.gcd(rise)
+  (run / steps, rise / steps, @across(Point { x: 0, y: 0 }) / steps)
+}
+
+// Whether some stretch of this line has the inside of the edges on neither side. It follows two
+// paths, one on each side of the line and as close as can be. They start outside, far behind it,
+// and go in or out at each edge that they cross.
+fn Edge.goes_outside(self, edges: [Edge]) -> Bool {
+  if @from == @to { return false }
+
+  var meetings = edges.filter_map(edge => @meeting(edge))
+  meetings.sort_with((one, other) => one.at.is_before(other.at))
+
+  var reached = Share { part: 0, whole: 1 }, is_left_inside = false, is_right_inside = false
+  for meeting in meetings {
+    if reached.is_before(meeting.at) and not (is_left_inside or is_right_inside) { return true }
+    reached = meeting.at
+    if meeting.crosses_left { is_left_inside = not is_left_inside }
+    if meeting.crosses_right { is_right_inside = not is_right_inside }
+  }
+
+  not (is_left_inside or is_right_inside)
+}
+
+// The place that's `part / whole` of the way along a line.
+data Share { part: Int, whole: Int } where 0 <= part < whole
+
+fn Share.is_before(self, other: Share) -> Bool {
+  i128(@part) * other.whole < i128(other.part) * @whole
+}
+
+// Where an edge meets a line, and which of the paths beside the line it crosses there.
+data Meeting { at: Share, crosses_left: Bool, crosses_right: Bool }
+
+// A meeting behind the line's start counts as at its start, and one from its end on doesn't count.
+fn Edge.meeting(self, edge: Edge) -> Meeting? {
+  (from_side, to_side) = (@side(edge.from), @side(edge.to))
+  if from_side == to_side { return none }
+
+  // The edge is turned to go from left to right, so the line approaches from the edge's right.
+  rightward = if from_side > to_side { edge } else { edge.reversed() }
+  (before, beyond) = (-rightward.across(@from), rightward.across(@to))
+  if beyond <= 0 { return none }
+  Meeting {
+    at: Share { part: max(before, 0), whole: before + beyond },
+    crosses_left: max(from_side, to_side) > 0,
+    crosses_right: min(from_side, to_side) < 0,
+  }
 }

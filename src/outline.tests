@@ -103,6 +103,19 @@ fn has_inside_all_along(corners: [Point]) -> Bool {
   })
 }
 
+// The refusal has to name two of the corners, with nothing beside the stretch between them.
+fn expect_stray(corners: [Point]) {
+  _ = Outline(corners) catch :stray(from, to) {
+    stretch = Edge { from, to }
+    expect from != to and corners.has(from) and corners.has(to)
+    expect edges_of(corners).any(edge => edge.contains(from) and edge.contains(to))
+    expect not shares.any(share => stretch.borders(corners, share))
+    return
+  }
+
+  panic("the outline was accepted")
+}
+
 type Cell = Int where 0 <= it < 9
 type Cells = List<Cell> where it.size <= 8
 
@@ -125,7 +138,7 @@ test "an outline is accepted just when it goes once around some area, and nowher
   match turns.keys() {
     [] => expect Outline(corners) fails :no_area
     [1] | [-1] if has_inside_all_along(corners) => expect Outline(corners) succeeds
-    [1] | [-1] => expect Outline(corners) fails
+    [1] | [-1] => expect_stray(corners)
     else => expect Outline(corners) fails :crossing
   }
 }
@@ -138,11 +151,14 @@ test "a detour out and back is accepted just when it has the inside beside it al
   detour = corners[..start + 1] + [tip] + corners[start..]
   if has_crossing(edges_of(detour)) { return }
 
-  if has_inside_all_along(detour) {
-    expect Outline(detour) succeeds
-  } else {
-    expect Outline(detour) fails
-  }
+  if has_inside_all_along(detour) { expect Outline(detour) succeeds } else { expect_stray(detour) }
+}
+
+test "a sliver of any width is part of the board" {
+  far = max_length
+  tip = Point { x: far, y: far - 1 }
+  sliver = Outline([Point { x: -far, y: -far }, tip, Point { x: far - 1, y: far - 2 }])
+  expect sliver.contains(tip)
 }
 
 test "a position is in exact millimetres, without trailing zeros" {
