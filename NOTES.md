@@ -22,6 +22,8 @@
 13. If I run a saved fixture with the same seed and number of boards, and with neither option, I get
     exactly the rest of that report, and the same marks.
 14. A run that succeeds has the same report and pictures with `--save` as without it.
+15. The caution appears exactly when some probe is across a gap, counts those probes, and changes
+    nothing else.
 
 ## Other rules
 - Positions are rounded to the nearest micrometre. No length may be over a kilometre either way.
@@ -42,6 +44,8 @@
   still 0. It gives the run's furthest height from zero. A tie goes to the earlier board, and then
   to the probe that's first in the fixture. Its total is written as in a board's first line, so it
   reads "1 of 1 board" or "950 of 1,000 boards".
+- The caution goes by rounded positions, and a gap of any width counts. It names the first such probe
+  in the fixture, and its count is written as in a board's first line: "1200 of 1,500 probes".
 - Each probe needs its own name, on one line. Two names are one if they're equal once Unicode's
   white space, which includes the no-break space, is dropped from both ends. The later probe is then
   refused, and the message has the earlier one's name. A padded name with no twin is printed as
@@ -65,8 +69,8 @@
 - Where marks are crowded, only those with room get a name, worst first. Hovering names any probe.
 - A file counts as an earlier picture if it has a picture's name, and is empty or begins as one
   does. So a picture that you've edited further down is still removed.
-- A run that stops early leaves the pictures that it had drawn, and prints no summary or warning.
-  If it's killed, it may also leave a hidden, half-saved file, which is safe to delete.
+- A run that stops early leaves the pictures that it had drawn, and prints no summary, caution or
+  warning. If it's killed, it may also leave a hidden, half-saved file, which is safe to delete.
 - `new_supports` is checked on every run, and used only with `--add-supports`. Its grid and
   clearance are rounded like positions, and must then be positive. A grid may have up to 100,000
   points in the rectangle around the board, counting those on the rectangle's sides.

@@ -33,6 +33,18 @@ whatever the strokes are. If any board is, the exit code is still 0, but the rep
     Warning: the supports tip 2 of 4 boards, as far as +3534 µm (TP1 on board 4).
     Supports that are nearly in a line, or close together, can do this. Spread them out.
 
+A probe is *across a gap* if the straight line to its nearest support goes off the board anywhere,
+as over a slot or a hole. Edges count as board, so a slit is no gap. If several supports are equally
+near, every such line must go off, and with no supports no probe counts. If any probe does, the exit
+code is still 0, but this follows the summary and its table, before any warning:
+
+    Caution: the nearest support is across a gap for 2 of 5 probes, starting with TP2.
+    The bending ignores gaps, so real boards may fail more often.
+
+**This simple rule can miss a gap that matters,** since supports that are further off still hold the
+board across gaps. The search for new supports ignores gaps too, and the caution is for the layout
+that it suggests.
+
 ## Suggesting supports
 
     tmp/main examples/controller.json --out out/boards --add-supports 3
@@ -142,6 +154,9 @@ Proved, about a run:
   below.
 - The summary ends with the warning exactly when some board of the run is tipped, and the warning
   has the right number of tipped boards. The totals and the table still come before it, whole.
+- The summary has the caution exactly when some probe of the layout that's reported on is across a
+  gap, and the caution has the right number of such probes. The rest of the summary is as it would
+  be without it. Telling whether one straight line goes off the board is only tested.
 - A run first removes the files in the folder that it takes for earlier pictures, and no others. It
   then saves a picture only under a name that's free. Telling a picture from a file of yours is only
   tested, and goes by the name and how the file begins. **So a picture that you've edited is removed
@@ -180,12 +195,14 @@ Only tested:
   They're compared with slow models. So are the search's quick scores, which have to match exactly.
 - The margins, the table's other rows, and the text of the suggestion.
 - Each board's lines in the report, the table of probes, and the height, probe and board that the
-  warning names.
+  warning names. Also the caution's total, and the probe that it names.
+- Whether a line goes off the board. It's compared with a walk along the line, on boards with slots,
+  slits, holes and parts that touch.
 - That you get the same report and marks by running a saved fixture, or by adding the printed
   positions to your own.
 - That `--save` changes no report or picture. Also FILE's spacing, which names are refused, and that
   a kill, a power cut or a failing disk leaves it whole or absent.
 - Joining the folder and a picture's name into a path.
-- That a run that stops early prints no warning.
+- That a run that stops early prints no caution or warning.
 - That a run keeps other runs out of its folder until it ends.
 - Refusing a bad command line or fixture, including a repeated name or a stray corner.

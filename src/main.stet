@@ -5,6 +5,7 @@ import ./advice { Advice, Request, SupportCount, advise, appends }
 import ./board { Batch }
 import ./fixture { BadFixture }
 import ./gallery { Gallery }
+import ./gaps { find_gaps }
 import ./picture
 import ./report
 import ./saving
@@ -101,6 +102,9 @@ fn report_on(batch: Batch, count: BoardCount, advice: Advice?, edit gallery: Gal
     summary.tipping.tipped_boards == tipped_among(batch, 0, count)
   }
 
+  // The caution is about the layout that's reported on.
+  claim before report.summary_lines(summary) { summary.gaps == find_gaps(batch.fixture) }
+
   // The totals follow from the batch alone, whatever the advice is.
   claim before report.summary_lines(summary) {
     summary.failed_boards == failed_among(batch, 0, count)
@@ -141,6 +145,7 @@ fn check_each(
     result.tipping.tipped_boards == tipped_among(batch, 0, count)
   }
 
+  claim if succeeds { result.gaps == find_gaps(batch.fixture) }
   claim if succeeds { result.failed_boards == failed_among(batch, 0, count) }
   claim if succeeds { result.failures == failures_among(batch, 0, count) }
   claim if succeeds {
@@ -153,6 +158,7 @@ fn check_each(
     invariant gallery.size == done and agrees(summary, gallery)
     invariant summary.tipping.limit == limit_for(batch.fixture)
     invariant summary.tipping.tipped_boards == tipped_among(batch, 0, done)
+    invariant summary.gaps == find_gaps(batch.fixture)
     invariant summary.failed_boards == failed_among(batch, 0, done)
     invariant summary.failures == failures_among(batch, 0, done)
     invariant if done > 0 {

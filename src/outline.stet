@@ -20,13 +20,17 @@ pub spec fn are_apart(one: Point, other: Point, distance: Int) -> Bool {
   square(one.x - other.x) + square(one.y - other.y) >= square(distance)
 }
 
-spec fn square(number: Int) -> Int { number * number }
+pub spec fn square(number: Int) -> Int { number * number }
+
+pub fn Point.squared_distance(self, other: Point) -> Int {
+  (@x - other.x) * (@x - other.x) + (@y - other.y) * (@y - other.y)
+}
 
 // Exactly `clearance` apart will do.
 pub fn Point.is_clear_of(self, other: Point, clearance: Length) -> Bool {
   claim result == are_apart(self, other, clearance)
 
-  (@x - other.x) * (@x - other.x) + (@y - other.y) * (@y - other.y) >= clearance * clearance
+  @squared_distance(other) >= clearance * clearance
 }
 
 // The rectangle around a board.
@@ -129,6 +133,12 @@ pub fn Outline.contains(self, point: Point) -> Bool {
   if not @bounds.contains(point) { return false }
   edges = edges_of(@corners)
   edges.any(edge => edge.contains(point)) or edges.count(edge => edge.is_right_of(point)) % 2 == 1
+}
+
+// Whether the straight line between two points on the board goes off it anywhere. Each edge has
+// the inside on one side or both, so an edge or a slit is no gap.
+pub fn Outline.has_gap_between(self, from: Point, to: Point) -> Bool {
+  Edge { from, to }.goes_outside(edges_of(@corners))
 }
 
 // Whether the point is at least `clearance` from every edge, on either side of it.

@@ -3,6 +3,7 @@ import unicode
 import ./advice { Advice, FreshBoards }
 import ./board { Board, Reading }
 import ./contact { Stroke }
+import ./gaps { Gaps }
 import ./outline { position }
 import ./score { Score }
 import ./summary { Summary, Tally }
@@ -63,7 +64,7 @@ pub spec fn totals(
 }
 
 pub fn summary_lines(summary: Summary) -> Text {
-  // The warning comes last, and leaves the rest as it would have been.
+  // The caution and the warning come last, and leave the rest as it would have been.
   claim result.bytes
     == totals(
       summary.boards,
@@ -73,6 +74,7 @@ pub fn summary_lines(summary: Summary) -> Text {
       summary.lost(),
     )
       + worst_probes(summary.tallies).bytes
+      + caution(summary.gaps).bytes
       + warning(summary).bytes
 
   bottomed_out = summary.tallies.sum(tally => tally.bottomed_out)
@@ -81,7 +83,7 @@ pub fn summary_lines(summary: Summary) -> Text {
 
     Boards: {summary.boards} ({summary.failed_boards} with failures)
     Failures: {summary.failures} ({bottomed_out} bottomed out, {lost} lost)
-    {worst_probes(summary.tallies)}{warning(summary)}
+    {worst_probes(summary.tallies)}{caution(summary.gaps)}{warning(summary)}
     """
 }
 
@@ -103,6 +105,25 @@ fn worst_probes(tallies: [Tally]) -> Text {
   }
 
   "\n{unicode.format_table(rows, [:left, :right, :right, :right, :right])}"
+}
+
+fn caution(gaps: Gaps) -> Text {
+  spec count = gaps.across.size
+  claim result.is_empty() == (count == 0)
+  claim if count > 0 {
+    "\nCaution: the nearest support is across a gap for {count} of ".bytes.is_prefix_of(
+      result.bytes
+    )
+  }
+
+  first = gaps.across.first() else return ""
+  share = "{gaps.across.size} of {gaps.probes.with_noun("probe")}"
+  """
+
+    Caution: the nearest support is across a gap for {share}, starting with {first.name}.
+    The bending ignores gaps, so real boards may fail more often.
+
+    """
 }
 
 fn warning(summary: Summary) -> Text {

@@ -1,7 +1,7 @@
 import ./board { Batch }
 import ./fixture { parse }
 import ./outline { Outline, Point }
-import ./samples { Layout, small_shapes }
+import ./samples { Layout, fixture_json, small_shapes }
 
 test "the warning writes a large total as a board's first line does" {
   supports = [(5.0, 50.0), (80.0, 55.0), (155.0, 50.0)]
@@ -97,4 +97,10 @@ test "the caution counts the probes that are cut off from all of their nearest s
     supports.map(pick => places[Int(pick) % places.size]),
     probes.map(pick => places[Int(pick) % places.size]),
   )
+}
+
+test "the caution writes a large total as a board's first line does" {
+  probes = parse(fixture_json).probes
+  expect caution(Gaps { across: List.filled(1200, probes[1]), probes: 1500 })
+    .contains(" for 1200 of 1,500 probes, starting with TP2.\n")
 }
