@@ -179,3 +179,30 @@ test "the key has new supports and keep-outs just when there's advice, even to a
   expect between(entries, "class=\"{class}\"", "</text>").ends_with(">{words}")
   expect not sample_picture().contains(class)
 }
+
+const example_json: [u8] = embed "../examples/controller.json"
+
+fn pixel_of(place: Str) -> Pixel {
+  [x, y] = place.split(',').filter_map(number => number.to_float()) else panic("a place is a pair")
+  Pixel { x, y }
+}
+
+// Returns the names that reach this near to a place, if each letter is 8 pixels wide and 14 high.
+fn names_near(svg: Str, place: Str, radius: F64) -> List<Text> {
+  at = pixel_of(place)
+  svg.lines().filter(line => line.contains(`class="name"`)).filter_map(line => {
+    name = between(line, ">", "<")
+    middle = pixel_of(between(line, "translate(", ")"))
+    is_near = (middle.x - at.x).abs() < 4.0 * F64(name.char_count()) + radius
+      and (middle.y - at.y).abs() < 7.0 + radius
+    if is_near { name } else { none }
+  })
+}
+
+test "on the example's board 16, J1.2 is named clear of the dot for J1.1" {
+  batch = Batch(parse(example_json), 1)
+  svg = draw(batch, batch.board(16)).xml()
+  expect svg.contains(`translate(201.3,626.1)"><title>J1.1 touching at -333 µm</title><circle`)
+  expect svg.contains(">J1.2</text>")
+  expect names_near(svg, "201.3,626.1", 3.0).is_empty()
+}
