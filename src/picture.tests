@@ -206,3 +206,44 @@ test "on the example's board 16, J1.2 is named clear of the dot for J1.1" {
   expect svg.contains(">J1.2</text>")
   expect names_near(svg, "201.3,626.1", 3.0).is_empty()
 }
+
+// In millimetres. A name is a few long, so it often wants another probe's place.
+type Offset = Int where 0 <= it <= 10
+data Neighbor { x: Offset, y: Offset, is_failed: Bool }
+type Crowd = List<Neighbor> where it.size <= 12
+
+// The board is flat, so the strokes decide which probes fail.
+fn crowded_picture(crowd: Crowd, letters: Str) -> Text {
+  probes = List.filled_by(crowd.size, i => {
+    (x, y) = (80 + crowd[i].x, 50 + crowd[i].y)
+    stroke = "\{\"low\": {Int(crowd[i].is_failed)}, \"high\": 9}"
+    "\{\"name\": \"{letters}{i}\", \"at_mm\": [{x}, {y}], \"stroke_um\": {stroke}}"
+  })
+
+  source = """
+    \{
+      "outline_mm": [[0, 0], [160, 0], [160, 100], [0, 100]], "supports_mm": [],
+      "stroke_um": \{"low": 0, "high": 0}, "warp_um": 0, "tilt_um": 0,
+      "probes": [{probes.join(", ")}]
+    }
+    """
+  batch = Batch(parse(source), 1)
+  draw(batch, batch.board(1)).xml()
+}
+
+test "every name is placed clear of every probe" (crowd: Crowd) {
+  svg = crowded_picture(crowd, each("", "TP", "A_LONG_NAME"))
+  for place in places(svg, "probe") { expect names_near(svg, place, 3.0).is_empty() }
+
+  // A mark is 9 pixels each way, but its place is rounded.
+  for place in places(svg, "mark") { expect names_near(svg, place, 8.8).is_empty() }
+}
+
+// The viewer chooses the font, so a name can be any size. What's drawn later is in front, and gets
+// the pointer.
+test "every probe is in front of every name" (crowd: Crowd) {
+  svg = crowded_picture(crowd, "WWWWWWWW")
+  last_name = svg.lines().find_last_where(line => line.contains(`class="name"`)) else return
+  in_front = svg.lines()[last_name + 1..].join("\n")
+  expect places(in_front, "probe").size + places(in_front, "mark").size == crowd.size
+}
