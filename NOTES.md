@@ -24,6 +24,7 @@
 14. A run that succeeds has the same report and pictures with `--save` as without it.
 15. The caution appears exactly when some probe is across a gap, counts those probes, and changes
     nothing else.
+16. No name hides a probe, or keeps the pointer from it.
 
 ## Other rules
 - Positions are rounded to the nearest micrometre. No length may be over a kilometre either way.
@@ -66,7 +67,8 @@
 - The summary's table has only the probes that failed, with the most failures first.
 - A picture's colors and heavy contours follow the fixture's stroke. A probe with its own stroke is
   marked by its own, so its mark may disagree with the color behind it.
-- Where marks are crowded, only those with room get a name, worst first. Hovering names any probe.
+- A failed probe gets a name only if there's room beside it, clear of every probe and of the other
+  names. The worst failures choose first. A name that's wider than expected goes behind the probes.
 - A file counts as an earlier picture if it has a picture's name, and is empty or begins as one
   does. So a picture that you've edited further down is still removed.
 - A run that stops early leaves the pictures that it had drawn, and prints no summary, caution or

@@ -27,6 +27,13 @@ nothing. It does the same if another run is using the folder. The exit code is 0
 probes fail, 2 for bad input, and 3 if the folder can't be used, or a picture, the report or a saved
 fixture can't be written.
 
+In a picture, a touching probe is a dot and a failed one is a triangle, with its name beside it if
+there's room. No name hides a probe, and hovering over a probe gives its name and height. **Probes
+whose own symbols overlap can still hide each other,** and hovering then names only the one in
+front. A triangle is in front of a dot, and otherwise the later probe in the fixture is in front.
+A probe's middle can only be covered by a probe within 12 pixels of it, which is about 2 mm on a 160
+by 100 mm board, and more on a larger one. The report still lists every failure.
+
 A board is *tipped* if any probe's height on it is further from zero than 3 × `warp_um` + `tilt_um`,
 whatever the strokes are. If any board is, the exit code is still 0, but the report ends like this:
 
@@ -191,6 +198,7 @@ Only tested:
 - That a seed gives the heights that it gave before, including in the example above.
 - That the marks are valid SVG, in the right places and in front of the contours.
 - The rest of a picture: its outline, supports, keep-outs, contours, scale, key, caption and labels.
+  That includes that names are placed clear of the probes, and drawn behind them.
 - That no site is missed, which one each step takes, when the steps stop and how many are kept.
   They're compared with slow models. So are the search's quick scores, which have to match exactly.
 - The margins, the table's other rows, and the text of the suggestion.

@@ -6,14 +6,16 @@ pub data Label { name: Text, middle: Pixel }
 
 // Sizes in pixels. The viewer chooses the font, so a character's width is an estimate.
 const mark_radius = 9.0
+const dot_radius = 4.0
 const char_width = 8.0
 const label_height = 14.0
 const right_margin = 170.0  // The scale is here.
 
-// Labels each mark that has room beside it, giving the earlier ones first choice.
-pub fn place_labels(marks: [Mark]) -> List<Label> {
+// Labels each mark that has room beside it, giving the earlier ones first choice. `dots` are the
+// probes that are touching.
+pub fn place_labels(marks: [Mark], dots: [Pixel]) -> List<Label> {
   var taken =
-    marks.map(mark => Area { middle: mark.at, half_width: mark_radius, half_height: mark_radius })
+    marks.map(mark => around(mark.at, mark_radius)) + dots.map(at => around(at, dot_radius))
   var labels = List<Label>()
   for mark in marks {
     area = areas_beside(mark).first_where(area => {
@@ -28,6 +30,10 @@ pub fn place_labels(marks: [Mark]) -> List<Label> {
 }
 
 data Area { middle: Pixel, half_width: F64, half_height: F64 }
+
+fn around(middle: Pixel, radius: F64) -> Area {
+  Area { middle, half_width: radius, half_height: radius }
+}
 
 // To the right, to the left, above and below.
 fn areas_beside(mark: Mark) -> List<Area> {

@@ -44,7 +44,7 @@ fn draw(batch: Batch, board: Board, advice: Advice? = none) -> Html {
   claim result.text().bytes.contains(source_of(marks(board, View(batch.fixture.outline.bounds))))
 
   view = View(batch.fixture.outline.bounds)
-  surround(backdrop(batch, board, advice, view), marks(board, view), overlay(board, advice, view))
+  surround(backdrop(batch, board, advice, view), marks(board, view), overlay(advice))
 }
 
 spec fn source_of(elements: [Html]) -> [u8] { elements.flat_map(element => element.text().bytes) }
@@ -59,7 +59,8 @@ fn surround(take start: Html, elements: [Html], end: Html) -> Html {
   start
 }
 
-// The start of the file, with all that's behind the marks.
+// The start of the file, with all that's behind the marks. A name's size depends on the viewer's
+// font, so the names go behind every probe, where they can't hide one or take the pointer from it.
 fn backdrop(batch: Batch, board: Board, advice: Advice?, view: View) -> Html {
   fixture = batch.fixture
   edge = closed_path(fixture.outline.corners.map(corner => view.pixel(corner)))
@@ -91,16 +92,16 @@ fn backdrop(batch: Batch, board: Board, advice: Advice?, view: View) -> Html {
     {relief.scale(bands)}
     {parts}<path class="edge" d="{edge}"/>
     {supports}
+    {names(board, view)}
     {touching}
 
     """
 }
 
 // The end of the file, with all that's in front of the marks.
-fn overlay(board: Board, advice: Advice?, view: View) -> Html {
+fn overlay(advice: Advice?) -> Html {
   """
 
-    {names(board, view)}
     {key(has_advice: advice is not none)}
     </svg>
 
@@ -126,13 +127,16 @@ fn marks(board: Board, view: View) -> List<Html> {
   board.failures().map(reading => probe("mark", reading, view))
 }
 
-// Where the marks are crowded, the worst failures are named first.
+// Where the probes are crowded, the worst failures are named first.
 fn names(board: Board, view: View) -> List<Html> {
   worst_first = board.failures()
     .sorted_by(reading => -reading.overrun())
     .map(reading => Mark { name: reading.probe.name, at: view.pixel(reading.probe.at) })
+  dots = board.readings
+    .filter(reading => reading.contact is :touching)
+    .map(reading => view.pixel(reading.probe.at))
   var texts = List<Html>()
-  for label in place_labels(worst_first) {
+  for label in place_labels(worst_first, dots) {
     texts.push("""
       <text class="name" transform="translate({label.middle.pair()})" y="4">{label.name}</text>
 

@@ -52,9 +52,9 @@ test "the outline, each support and each probe are drawn at their places" {
   expect places(svg, "mark") == ["577.5,180"]
 }
 
-test "the contours are behind the supports, and those are behind the probes and the marks" {
+test "the contours are behind the supports, and those are behind the names and the probes" {
   svg = sample_picture()
-  starts = ["contour", "edge", "support", "probe", "mark", "name"].map(class => {
+  starts = ["contour", "edge", "support", "name", "probe", "mark"].map(class => {
     svg.find_bytes("class=\"{class}\"") else panic("nothing is drawn as {class}")
   })
 
