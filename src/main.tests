@@ -1240,3 +1240,15 @@ test "a line across a slit, along a hole's edge or past its corner brings no cau
     """
   expect_report(source, "-n 2", report)
 }
+
+test "supports that are almost in a line give one report, whichever is listed first"
+    with scenarios {
+  (others, last) = ("[5, 50.2], [155, 50.3], [155, 50]", "[80, 49.6]")
+  with_tool(() => {
+    write_file("last.json", board_json(plain_outline, "[{others}, {last}]", ["[10, 10]"]))
+    write_file("first.json", board_json(plain_outline, "[{last}, {others}]", ["[10, 10]"]))
+    report = run("last.json -n 4").stdout
+    expect report.contains("TP1 ")
+    expect run("first.json -n 4") == CommandResult { stdout: report }
+  })
+}
