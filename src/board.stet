@@ -127,6 +127,18 @@ pub proof fn layouts_get_the_same_boards(one: Batch, other: Batch, number: Int) 
   }
 }
 
+// One layout has one answer, however its supports are listed.
+pub proof fn order_changes_no_height(one: Batch, other: Batch, number: Int) {
+  require one.seed == other.seed, one.fixture.outline == other.fixture.outline
+  require one.fixture.warp == other.fixture.warp, one.fixture.tilt == other.fixture.tilt
+  require one.fixture.probes == other.fixture.probes
+  require is_permutation(one.fixture.supports, other.fixture.supports)
+
+  claim if one.board(number) returns first and other.board(number) returns second {
+    every i in 0..first.readings.size { first.readings[i].height == second.readings[i].height }
+  }
+}
+
 // The height anywhere, for drawing. It can differ from a reading by that reading's rounding.
 pub fn Batch.unrounded_height(self, board: Board, spot: Spot) -> F64 {
   board.warp.unrounded(spot) + board.tilt.unrounded(@fixture.outline.bounds, spot)

@@ -83,3 +83,24 @@ test "known seeds give known heights" {
   expect heights(fixture_json, 7, 3) == [-42, 277, 178]
   expect heights(fixture_json, u64.max_value(), 10_000) == [29, -162, -444]
 }
+
+// In tenths of a millimetre, from the board's middle line.
+type Miss = Int where -5 <= it <= 5
+
+// With two supports at each end, there's a choice of lines for them all to be in. With a kilometre
+// of warp, even the order of a sum can show.
+test "listing the supports in another order changes no height, beyond rounding" (
+  misses: [Miss; 5],
+  seed: u64,
+) {
+  columns = [5.0, 5.0, 80.0, 155.0, 155.0]
+  supports = List.filled_by(5, i => (columns[i], 50.0 + F64(misses[i]) / 10.0))
+  layout = Layout { supports, warp: each(750, 1_000_000_000) }.with_probe_grid(2)
+  expected = Batch(layout.fixture(), seed).board(1).heights()
+  for first in 0..supports.size {
+    turned = Layout { ..layout, supports: (supports[first..] + supports[..first]).reversed() }
+    for i, height in Batch(turned.fixture(), seed).board(1).heights() {
+      expect (height - expected[i]).abs() <= 1
+    }
+  }
+}
