@@ -25,6 +25,7 @@
 15. The caution appears exactly when some probe is across a gap, counts those probes, and changes
     nothing else.
 16. No name hides a probe, or keeps the pointer from it.
+17. Listing the supports in another order changes no height, beyond a micrometre of rounding.
 
 ## Other rules
 - Positions are rounded to the nearest micrometre. No length may be over a kilometre either way.

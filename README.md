@@ -152,6 +152,7 @@ Proved, about a board:
 - Tilt never moves a point of the board by more than `tilt_um`.
 - A board's tilt, and its shape before it's pinned, depend only on the seed, its number, the
   outline, `warp_um` and `tilt_um`. So layouts with other supports or probes get the same boards.
+- Listing the supports in another order changes no probe's height.
 
 Proved, about a run:
 - A run that finishes has saved one picture of each board, under its own name, before it prints the

@@ -4,7 +4,7 @@ import ./contact { Contact, classify }
 import ./fixture { Allowance, Fixture, Probe }
 import ./outline { Point, Spot, Survey }
 import ./tilt { Tilt, random_tilt }
-import ./warp { FreeShape, Plate, Warp, random_shape }
+import ./warp { FreeShape, Plate, Warp, order_changes_no_warp, random_shape }
 
 // One probe on one board.
 pub type Reading {
@@ -55,7 +55,7 @@ pub fn Board.count(self, contact: Contact) -> Int {
 
 // All the boards that one seed gives for one fixture.
 pub type Batch { pub readonly fixture: Fixture, pub readonly seed: u64, plate: Plate }
-  claim @plate.supports == @fixture.supports
+  claim @plate.supports == @fixture.supports and @plate.bounds == @fixture.outline.bounds
   claim identical(@plate.survey, @fixture.outline.survey())
 
   // So a fixture gives the same boards, whether its supports were read or added later.
@@ -91,7 +91,10 @@ pub fn Batch.board(self, number: Int) -> Board {
   claim result.number == number
   claim identical(result.warp.free, expected.0) and result.tilt == expected.1
 
+  claim identical(result.warp, @plate.pin(result.warp.free))
+
   // Every probe is read once, at the board's height there.
+  claim every probe in @fixture.probes { result.warp.at(probe.at) returns _ }
   claim result.readings.size == @fixture.probes.size
   claim every i, probe in @fixture.probes {
     result.readings[i].probe == probe
@@ -136,6 +139,17 @@ pub proof fn order_changes_no_height(one: Batch, other: Batch, number: Int) {
 
   claim if one.board(number) returns first and other.board(number) returns second {
     every i in 0..first.readings.size { first.readings[i].height == second.readings[i].height }
+  }
+
+  order_changes_no_warp(one.plate, other.plate)
+  prove if one.board(number) returns first and other.board(number) returns second {
+    identical(first.warp.free, second.warp.free) and first.tilt == second.tilt
+  }
+
+  prove if one.board(number) returns first and other.board(number) returns second {
+    every point: Point {
+      if first.warp.at(point) returns a and second.warp.at(point) returns b { a == b }
+    }
   }
 }
 

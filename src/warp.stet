@@ -10,30 +10,40 @@ import ./spline { Influence, Pins, Spline }
 
 // What every board in one fixture has in common, worked out once.
 pub type Plate {
-  bounds: Bounds,
+  pub readonly bounds: Bounds,
   pub readonly supports: List<Point>,
   pub readonly survey: Survey,
   pins: Pins,
 }
+  // The pins' order settles which line they're in, and how the sums round. So they go in order of
+  // position, and not as the supports were listed.
+  claim pins_at(by_position(@supports), @bounds, @survey) returns _
+  claim identical(@pins, pins_at(by_position(@supports), @bounds, @survey))
 
 pub fn Plate.new(outline: Outline, supports: [Point]) -> Plate {
   claim result.supports == supports
   claim identical(result.survey, outline.survey())
 
   survey = outline.survey()
-  Plate {
-    bounds: outline.bounds,
-    supports: copy supports,
-    survey,
-    pins: Pins(supports.map(support => outline.bounds.spot(support)), survey.spots),
-  }
+  pins = pins_at(by_position(supports), outline.bounds, survey)
+  Plate { bounds: outline.bounds, supports: copy supports, survey, pins }
 }
+
+fn pins_at(supports: [Point], bounds: Bounds, survey: Survey) -> Pins {
+  Pins(supports.map(support => bounds.spot(support)), survey.spots)
+}
+
+fn by_position(supports: [Point]) -> List<Point> { supports.sorted_by(at => (at.x, at.y)) }
 
 // This is quicker than making a new plate, since it keeps the survey.
 pub fn Plate.with_support(self, added: Point) -> Plate {
   supports = @supports + [added]
-  pins = Pins(supports.map(support => @bounds.spot(support)), @survey.spots)
-  Plate { bounds: @bounds, supports, survey: @survey, pins }
+  Plate {
+    bounds: @bounds,
+    supports,
+    survey: @survey,
+    pins: pins_at(by_position(supports), @bounds, @survey),
+  }
 }
 
 // The warp of one board, once it's pinned.
@@ -58,6 +68,25 @@ pub fn Warp.at(self, point: Point) -> Int {
   // The spline only cancels the noise to within its rounding errors.
   if @supports.has(point) { return 0 }
   rounded(@unrounded(@bounds.spot(point)))
+}
+
+pub proof fn order_changes_no_warp(one: Plate, other: Plate) {
+  require one.bounds == other.bounds, identical(one.survey, other.survey)
+  require is_permutation(one.supports, other.supports)
+
+  claim every free: FreeShape, point: Point {
+    if one.pin(free).at(point) returns first and other.pin(free).at(point) returns second {
+      first == second
+    }
+  }
+
+  // A list has only one order by position.
+  permutation_sorted(
+    by_position(one.supports),
+    by_position(other.supports),
+    (a, b) => (a.x, a.y) < (b.x, b.y),
+  )
+  prove identical(one.pins, other.pins)
 }
 
 fn rounded(warp: F64) -> Int { warp.round().to_int() else panic("warp is finite") }
