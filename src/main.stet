@@ -44,12 +44,12 @@ fn check_boards(given: Batch, count: BoardCount, request: Request?, folder: Path
   claim if succeeds { Gallery.add.calls.size == count }
 
   // The summary waits for the last picture, and then counts the marks in all of those saved.
-  claim before report.summary_lines(summary) {
+  claim before report.summary_lines(summary, _) {
     last Gallery.add(saved, _) returned _ and saved.size == count and agrees(summary, saved)
   }
 
   claim if succeeds {
-    any report.summary_lines(_) returned lines {
+    any report.summary_lines(_, _) returned lines {
       io.printed() is some(out) and out.ends_with(lines)
     }
   }
@@ -91,28 +91,28 @@ fn report_on(batch: Batch, count: BoardCount, advice: Advice?, edit gallery: Gal
   require gallery.size == 0
 
   claim if succeeds { Gallery.add.calls.size == count }
-  claim before report.summary_lines(summary) {
+  claim before report.summary_lines(summary, _) {
     last Gallery.add(saved, _) returned _ and saved.size == count and agrees(summary, saved)
   }
 
   claim before check_each(drawn, _, _, _, _) { identical(drawn, batch) }
 
   // The warning counts the tipped boards, among all that were made.
-  claim before report.summary_lines(summary) {
+  claim before report.summary_lines(summary, _) {
     summary.tipping.tipped_boards == tipped_among(batch, 0, count)
   }
 
   // The caution is about the layout that's reported on.
-  claim before report.summary_lines(summary) { summary.gaps == find_gaps(batch.fixture) }
+  claim before report.summary_lines(_, gaps) { gaps == find_gaps(batch.fixture) }
 
   // The totals follow from the batch alone, whatever the advice is.
-  claim before report.summary_lines(summary) {
+  claim before report.summary_lines(summary, _) {
     summary.failed_boards == failed_among(batch, 0, count)
       and summary.failures == failures_among(batch, 0, count)
   }
 
   claim if succeeds {
-    any report.summary_lines(_) returned lines {
+    any report.summary_lines(_, _) returned lines {
       io.printed() is some(out) and out.ends_with(lines)
     }
   }
@@ -120,7 +120,7 @@ fn report_on(batch: Batch, count: BoardCount, advice: Advice?, edit gallery: Gal
   io.with_stdout(print => {
     if advice is some(suggested) { print(report.advice_lines(suggested)) }
     summary = check_each(batch, count, advice, edit gallery, print)
-    print(report.summary_lines(summary))
+    print(report.summary_lines(summary, find_gaps(batch.fixture)))
   })
 }
 
@@ -145,7 +145,6 @@ fn check_each(
     result.tipping.tipped_boards == tipped_among(batch, 0, count)
   }
 
-  claim if succeeds { result.gaps == find_gaps(batch.fixture) }
   claim if succeeds { result.failed_boards == failed_among(batch, 0, count) }
   claim if succeeds { result.failures == failures_among(batch, 0, count) }
   claim if succeeds {
@@ -158,7 +157,6 @@ fn check_each(
     invariant gallery.size == done and agrees(summary, gallery)
     invariant summary.tipping.limit == limit_for(batch.fixture)
     invariant summary.tipping.tipped_boards == tipped_among(batch, 0, done)
-    invariant summary.gaps == find_gaps(batch.fixture)
     invariant summary.failed_boards == failed_among(batch, 0, done)
     invariant summary.failures == failures_among(batch, 0, done)
     invariant if done > 0 {

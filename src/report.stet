@@ -63,7 +63,7 @@ pub spec fn totals(
     + "Failures: {failures} ({bottomed_out} bottomed out, {lost} lost)\n".bytes
 }
 
-pub fn summary_lines(summary: Summary) -> Text {
+pub fn summary_lines(summary: Summary, gaps: Gaps) -> Text {
   // The caution and the warning come last, and leave the rest as it would have been.
   claim result.bytes
     == totals(
@@ -74,7 +74,7 @@ pub fn summary_lines(summary: Summary) -> Text {
       summary.lost(),
     )
       + worst_probes(summary.tallies).bytes
-      + caution(summary.gaps).bytes
+      + caution(gaps).bytes
       + warning(summary).bytes
 
   bottomed_out = summary.tallies.sum(tally => tally.bottomed_out)
@@ -83,7 +83,7 @@ pub fn summary_lines(summary: Summary) -> Text {
 
     Boards: {summary.boards} ({summary.failed_boards} with failures)
     Failures: {summary.failures} ({bottomed_out} bottomed out, {lost} lost)
-    {worst_probes(summary.tallies)}{caution(summary.gaps)}{warning(summary)}
+    {worst_probes(summary.tallies)}{caution(gaps)}{warning(summary)}
     """
 }
 

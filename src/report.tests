@@ -1,5 +1,6 @@
 import ./board { Batch }
 import ./fixture { parse }
+import ./gaps { find_gaps }
 import ./outline { Outline, Point }
 import ./samples { Layout, fixture_json, small_shapes }
 
@@ -43,14 +44,15 @@ fn zoomed_summary(corners: [Point], supports: [Point], probes: [Point], zoom: In
   })
 
   entries = List.filled_by(probes.size, i => "\{\"name\": \"P{i}\", \"at_mm\": {places[2][i]}}")
-  summary_lines(Summary(parse("""
+  fixture = parse("""
     \{
       "outline_mm": [{places[0].join(", ")}],
       "supports_mm": [{places[1].join(", ")}],
       "probes": [{entries.join(", ")}],
       "stroke_um": \{"low": 0, "high": 0}, "warp_um": 0, "tilt_um": 0
     }
-    """)))
+    """)
+  summary_lines(Summary(fixture), find_gaps(fixture))
 }
 
 fn expect_caution(corners: [Point], supports: [Point], probes: [Point]) {

@@ -1,7 +1,6 @@
 // Totals over all the boards of a run.
 import ./board { Board, Reading }
 import ./fixture { Fixture, Probe }
-import ./gaps { Gaps, find_gaps }
 import ./tipping { Tipping, is_tipped, limit_for }
 
 // What one probe found, over all the boards.
@@ -28,7 +27,6 @@ pub type Summary {
   pub readonly failures: Int = 0,
   pub readonly tallies: List<Tally> = [],  // In the order of the fixture's probes.
   pub readonly tipping: Tipping,
-  pub readonly gaps: Gaps,
 }
   claim @boards >= 0 and (@boards > 0 or @tallies.is_empty())
 
@@ -43,9 +41,8 @@ pub fn Summary.new(fixture: Fixture) -> Summary {
   claim result.boards == 0 and result.failed_boards == 0 and result.failures == 0
   claim result.bottomed_out() == 0 and result.lost() == 0
   claim result.tipping.limit == limit_for(fixture) and result.tipping.tipped_boards == 0
-  claim result.gaps == find_gaps(fixture)
 
-  Summary { tipping: Tipping(fixture), gaps: find_gaps(fixture) }
+  Summary { tipping: Tipping(fixture) }
 }
 
 // All the boards must come from the fixture that the summary was made for.
@@ -57,7 +54,6 @@ pub fn Summary.add(edit self, board: Board) {
   claim @lost() == (old self).lost() + board.count(:lost)
   claim @tipping.limit == old @tipping.limit
   claim @tipping.tipped_boards == old @tipping.tipped_boards + Int(is_tipped(board, @tipping.limit))
-  claim @gaps == old @gaps
 
   if @boards == 0 {
     @tallies = board.readings.map(reading => {
