@@ -4,7 +4,7 @@ import ./contact { Contact, classify }
 import ./fixture { Allowance, Fixture, Probe }
 import ./outline { Point, Spot, Survey }
 import ./tilt { Tilt, random_tilt }
-import ./warp { FreeShape, Plate, Warp, order_changes_no_warp, random_shape }
+import ./warp { FreeShape, Plate, Warp, order_changes_no_pins, random_shape }
 
 // One probe on one board.
 pub type Reading {
@@ -55,7 +55,7 @@ pub fn Board.count(self, contact: Contact) -> Int {
 
 // All the boards that one seed gives for one fixture.
 pub type Batch { pub readonly fixture: Fixture, pub readonly seed: u64, plate: Plate }
-  claim @plate.supports == @fixture.supports and @plate.bounds == @fixture.outline.bounds
+  claim @plate.supports == @fixture.supports
   claim identical(@plate.survey, @fixture.outline.survey())
 
   // So a fixture gives the same boards, whether its supports were read or added later.
@@ -90,7 +90,6 @@ pub fn Batch.board(self, number: Int) -> Board {
   spec expected = arrival(@fixture.outline.survey(), @fixture.warp, @fixture.tilt, @seed, number)
   claim result.number == number
   claim identical(result.warp.free, expected.0) and result.tilt == expected.1
-
   claim identical(result.warp, @plate.pin(result.warp.free))
 
   // Every probe is read once, at the board's height there.
@@ -131,22 +130,27 @@ pub proof fn layouts_get_the_same_boards(one: Batch, other: Batch, number: Int) 
 }
 
 // One layout has one answer, however its supports are listed.
-pub proof fn order_changes_no_height(one: Batch, other: Batch, number: Int) {
-  require one.seed == other.seed, one.fixture.outline == other.fixture.outline
-  require one.fixture.warp == other.fixture.warp, one.fixture.tilt == other.fixture.tilt
-  require one.fixture.probes == other.fixture.probes
-  require is_permutation(one.fixture.supports, other.fixture.supports)
+pub proof fn order_changes_no_height(one: Fixture, other: Fixture, seed: u64, number: Int) {
+  require one.outline == other.outline, one.warp == other.warp, one.tilt == other.tilt
+  require one.probes == other.probes, is_permutation(one.supports, other.supports)
 
-  claim if one.board(number) returns first and other.board(number) returns second {
+  claim if Batch(one, seed).board(number) returns first
+      and Batch(other, seed).board(number) returns second {
     every i in 0..first.readings.size { first.readings[i].height == second.readings[i].height }
   }
 
-  order_changes_no_warp(one.plate, other.plate)
-  prove if one.board(number) returns first and other.board(number) returns second {
+  order_changes_no_pins(one.outline, one.supports, other.supports)
+  prove if Batch(one, seed) returns first and Batch(other, seed) returns second {
+    first.plate.holds_like(second.plate)
+  }
+
+  prove if Batch(one, seed).board(number) returns first
+      and Batch(other, seed).board(number) returns second {
     identical(first.warp.free, second.warp.free) and first.tilt == second.tilt
   }
 
-  prove if one.board(number) returns first and other.board(number) returns second {
+  prove if Batch(one, seed).board(number) returns first
+      and Batch(other, seed).board(number) returns second {
     every point: Point {
       if first.warp.at(point) returns a and second.warp.at(point) returns b { a == b }
     }

@@ -48,13 +48,19 @@ pub spec fn failures_on(board: Board) -> Int {
   board.readings.count(reading => reading.contact is not :touching)
 }
 
+pub spec fn has_failed(board: Board) -> Bool {
+  claim result == (board.failures().size > 0)
+
+  any reading in board.readings { reading.contact is not :touching }
+}
+
 // These three count over the batch's first `end` boards, leaving out the first `start`.
 pub spec fn tipped_among(batch: Batch, start: Int, end: Int) -> Int {
   range_list(start, end).count(i => is_tipped(batch.board(i + 1), limit_for(batch.fixture)))
 }
 
 pub spec fn failed_among(batch: Batch, start: Int, end: Int) -> Int {
-  range_list(start, end).sum(i => Int(failures_on(batch.board(i + 1)) > 0))
+  range_list(start, end).count(i => has_failed(batch.board(i + 1)))
 }
 
 pub spec fn failures_among(batch: Batch, start: Int, end: Int) -> Int {

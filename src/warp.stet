@@ -10,15 +10,11 @@ import ./spline { Influence, Pins, Spline }
 
 // What every board in one fixture has in common, worked out once.
 pub type Plate {
-  pub readonly bounds: Bounds,
+  bounds: Bounds,
   pub readonly supports: List<Point>,
   pub readonly survey: Survey,
   pins: Pins,
 }
-  // The pins' order settles which line they're in, and how the sums round. So they go in order of
-  // position, and not as the supports were listed.
-  claim pins_at(by_position(@supports), @bounds, @survey) returns _
-  claim identical(@pins, pins_at(by_position(@supports), @bounds, @survey))
 
 pub fn Plate.new(outline: Outline, supports: [Point]) -> Plate {
   claim result.supports == supports
@@ -33,17 +29,15 @@ fn pins_at(supports: [Point], bounds: Bounds, survey: Survey) -> Pins {
   Pins(supports.map(support => bounds.spot(support)), survey.spots)
 }
 
+// The pins' order settles which line they're in, and how the sums round. So they go in order of
+// position, and not as the supports were listed.
 fn by_position(supports: [Point]) -> List<Point> { supports.sorted_by(at => (at.x, at.y)) }
 
 // This is quicker than making a new plate, since it keeps the survey.
 pub fn Plate.with_support(self, added: Point) -> Plate {
   supports = @supports + [added]
-  Plate {
-    bounds: @bounds,
-    supports,
-    survey: @survey,
-    pins: pins_at(by_position(supports), @bounds, @survey),
-  }
+  pins = pins_at(by_position(supports), @bounds, @survey)
+  Plate { bounds: @bounds, supports, survey: @survey, pins }
 }
 
 // The warp of one board, once it's pinned.
@@ -70,23 +64,18 @@ pub fn Warp.at(self, point: Point) -> Int {
   rounded(@unrounded(@bounds.spot(point)))
 }
 
-pub proof fn order_changes_no_warp(one: Plate, other: Plate) {
-  require one.bounds == other.bounds, identical(one.survey, other.survey)
-  require is_permutation(one.supports, other.supports)
+pub spec fn Plate.holds_like(self, other: Plate) -> Bool {
+  @bounds == other.bounds and identical(@pins, other.pins)
+}
 
-  claim every free: FreeShape, point: Point {
-    if one.pin(free).at(point) returns first and other.pin(free).at(point) returns second {
-      first == second
-    }
+pub proof fn order_changes_no_pins(outline: Outline, one: List<Point>, other: List<Point>) {
+  require is_permutation(one, other)
+
+  claim if Plate(outline, one) returns first and Plate(outline, other) returns second {
+    first.holds_like(second)
   }
 
-  // A list has only one order by position.
-  permutation_sorted(
-    by_position(one.supports),
-    by_position(other.supports),
-    (a, b) => (a.x, a.y) < (b.x, b.y),
-  )
-  prove identical(one.pins, other.pins)
+  permutation_sorted(by_position(one), by_position(other), (a, b) => (a.x, a.y) < (b.x, b.y))
 }
 
 fn rounded(warp: F64) -> Int { warp.round().to_int() else panic("warp is finite") }
