@@ -1,4 +1,5 @@
 // These tests run the real main on a simulated machine.
+import file_details
 import server/scenarios {
   CommandResult, check_all_or_nothing, check_concurrent, main_host, read_file, read_file_bytes,
   run_command, write_file,
@@ -1250,5 +1251,22 @@ test "supports that are almost in a line give one report, whichever is listed fi
     report = run("last.json -n 4").stdout
     expect report.contains("TP1 ")
     expect run("first.json -n 4") == CommandResult { stdout: report }
+  })
+}
+
+fn make_pictures_folder(mode: Int) {
+  main_host().run_function(() => {
+    io.make_folders("pictures")
+    file_details.chmod("pictures", mode)
+  })
+}
+
+test "an empty read-only folder stops a run with nothing printed or saved" with scenarios {
+  with_tool(() => {
+    write_file("controller.json", example_json)
+    make_pictures_folder(0o555)
+    expect run("controller.json -n 2 --add-supports 3 --save best.json")
+      == unsaved(`"pictures/board-0001.svg": access is denied`)
+    expect read_file("best.json") is none
   })
 }
