@@ -77,6 +77,8 @@ fn check_boards(given: Batch, count: BoardCount, request: Request?, folder: Path
   }
 
   // A search can take a while, so a folder that can't be used has to stop the run before it.
+  claim before advise(_, _, _) { Gallery.new(folder) returned _ }
+
   var gallery = Gallery(folder)
   if request is some(wanted) {
     advice = advise(given, count, wanted)

@@ -1270,3 +1270,23 @@ test "an empty read-only folder stops a run with nothing printed or saved" with 
     expect read_file("best.json") is none
   })
 }
+
+test "whatever a folder's mode, a run either works or stops with nothing printed or saved"
+    with scenarios {
+  (owner_bits, has_pictures) = (each(0..8), each(false, true))
+  options = each("", " --add-supports 1", " --add-supports 1 --save best.json")
+  with_tool(() => {
+    write_file("f.json", chamfered_json)
+    if has_pictures { expect run("flat.json -n 2").exit_code == 0 }
+    make_pictures_folder(owner_bits << 6)
+    result = run("f.json -n 1{options}")
+    make_pictures_folder(0o700)
+    left = main_host().run_function(() => io.list_names("pictures"))
+    if owner_bits == 7 {
+      expect result.exit_code == 0 and left == ["board-0001.svg"]
+    } else {
+      expect (result.exit_code, result.stdout) == (3, "")
+      expect read_file("best.json") is none and left.size == (if has_pictures { 2 } else { 0 })
+    }
+  })
+}
