@@ -89,8 +89,8 @@
 - The fresh boards are only counted in their own line, so one that's tipped brings no warning. The
   line has one form, even for one board: "Fresh boards 2 to 2". No number in the suggestion has a
   comma.
-- A run takes its folder, and clears it, before it looks for supports. So a folder that can't be
-  used stops it at once, with nothing printed.
+- A run takes its folder, clears it and tries writing to it before it looks for supports. So a folder
+  that can't be used stops it at once, with nothing printed or saved. A full disk may only show later.
 - With `--add-supports`, the pictures have the keep-outs and the longer key even if no support is
   added. A keep-out that overhangs is cut off short of the caption, the scale and the key.
 - A saved fixture has its positions, grid and clearance as they were rounded. A probe has its own

@@ -23,9 +23,9 @@ That saves board-0001.svg and board-0002.svg in out/boards, and prints:
 
 `-n` is 100 by default, and `--seed N` gives other boards. **An earlier run's board-NNNN.svg files
 in the folder are removed first.** If anything else there has such a name, the run stops and changes
-nothing. It does the same if another run is using the folder. The exit code is 0 whether or not
-probes fail, 2 for bad input, and 3 if the folder can't be used, or a picture, the report or a saved
-fixture can't be written.
+nothing. It does the same if another run is using the folder, or if the folder is read-only. The exit
+code is 0 whether or not probes fail, 2 for bad input, and 3 if the folder can't be used, or a
+picture, the report or a saved fixture can't be written.
 
 In a picture, a touching probe is a dot and a failed one is a triangle, with its name beside it if
 there's room. No name hides a probe, and hovering over a probe gives its name and height. **Probes
@@ -213,5 +213,6 @@ Only tested:
   a kill, a power cut or a failing disk leaves it whole or absent.
 - Joining the folder and a picture's name into a path.
 - That a run that stops early prints no caution or warning.
-- That a run keeps other runs out of its folder until it ends.
+- That a run keeps other runs out of its folder until it ends, and that a folder that can't be
+  written stops it before anything is printed or saved.
 - Refusing a bad command line or fixture, including a repeated name or a stray corner.

@@ -51,7 +51,8 @@ pub spec fn Gallery.count(self, text: Str) -> Int {
 }
 
 // Makes the folder, or clears it of an earlier run's pictures, whose marks this run's summary
-// wouldn't count. If anything else has a picture's name, it fails before it removes any.
+// wouldn't count. If anything else has a picture's name, it fails before it removes any. It
+// also fails if no picture could be saved there.
 pub fn Gallery.new(folder: Path) -> Gallery {
   claim if succeeds { result.folder == folder and result.pictures.is_empty() }
 
@@ -64,7 +65,7 @@ pub fn Gallery.new(folder: Path) -> Gallery {
     }
   }
 
-  claim never uses files except [files.read, io.make_folders, io.lock, io.remove]
+  claim never uses files except [files.read, io.make_folders, io.lock, io.remove, try_saving]
   claim before io.remove(removed, _) {
     any is_picture_name(name) returned true { removed == path_in(folder, name) }
   }
@@ -88,7 +89,18 @@ pub fn Gallery.new(folder: Path) -> Gallery {
     if is_picture_name(name) { io.remove(path_in(folder, name), durable: false) }
   }
 
+  try_saving(path_in(folder, picture_name(1)))
   Gallery { folder, lock }
+}
+
+type Abandoned {}
+
+// Begins a save and abandons it, so this fails as a real one would, but leaves nothing behind.
+fn try_saving(path: Path) {
+  claim never uses files except [io.save_with]
+  claim io.save_with never returned _
+
+  io.save_with(path, durable: false, _ => fail Abandoned {}) catch Abandoned(_) {}
 }
 
 // Whether this is where a picture would go, in this run or a longer one.
