@@ -1,9 +1,7 @@
 # Notes
 
 ## Open questions
-- Should `--save` ever replace a file? Its ticket doesn't say, and rule 7 forbids it, so a FILE that
-  holds anything else is refused. That includes the fixture being run, and one that an earlier run
-  saved, since I may have edited or adopted it. So saving a new suggestion takes a new name.
+None.
 
 ## Rules that must always hold
 1. Each probe on each board is exactly one of touching, bottomed out or lost.
@@ -95,8 +93,9 @@
   added. A keep-out that overhangs is cut off short of the caption, the scale and the key.
 - A saved fixture has its positions, grid and clearance as they were rounded. A probe has its own
   stroke there exactly if it had one before, even one equal to the fixture's.
-- If `--save`'s FILE already holds exactly what would be saved, it's left as it is and the run goes
-  on, so a command can be run again. Anything else of that name, even an empty file or a pipe, counts
-  as a FILE that can't be written. So does any picture's name in the pictures' folder.
+- `--save` never replaces a file. If FILE already holds exactly what would be saved, it's left as it
+  is and the run goes on, so a command can be run again. Anything else of that name, even an empty
+  file or a pipe, counts as a FILE that can't be written. So does any picture's name in the
+  pictures' folder.
 - FILE is saved after the search, and before the first picture and the report. So a FILE that can't
   be written leaves the folder cleared, and a run that stops later leaves FILE, whole.

@@ -27,6 +27,10 @@ nothing. It does the same if another run is using the folder, or if the folder i
 code is 0 whether or not probes fail, 2 for bad input, and 3 if the folder can't be used, or a
 picture, the report or a saved fixture can't be written.
 
+A path is refused if it goes through a link in the pictures' folder that leads out of that folder,
+which is easiest to meet with `--out .`. The message is "access is denied", and the exit code is 2
+for the fixture and 3 for `--save`'s FILE. Give the path without the link, or use another folder.
+
 In a picture, a touching probe is a dot and a failed one is a triangle, with its name beside it if
 there's room. No name hides a probe, and hovering over a probe gives its name and height. **Probes
 whose own symbols overlap can still hide each other,** and hovering then names only the one in
