@@ -44,8 +44,8 @@ None.
   still 0. It gives the run's furthest height from zero. A tie goes to the earlier board, and then
   to the probe that's first in the fixture. Its total is written as in a board's first line, so it
   reads "1 of 1 board" or "950 of 1,000 boards".
-- The caution goes by rounded positions, and a gap of any width counts. It names the first such probe
-  in the fixture, and its count is written as in a board's first line: "1200 of 1,500 probes".
+- The caution goes by rounded positions, and a gap of any width counts. It names the first such
+  probe in the fixture, and its count is written as in a board's first line: "1200 of 1,500 probes".
 - Each probe needs its own name, on one line. Two names are one if they're equal once Unicode's
   white space, which includes the no-break space, is dropped from both ends. The later probe is then
   refused, and the message has the earlier one's name. A padded name with no twin is printed as
@@ -87,8 +87,9 @@ None.
 - The fresh boards are only counted in their own line, so one that's tipped brings no warning. The
   line has one form, even for one board: "Fresh boards 2 to 2". No number in the suggestion has a
   comma.
-- A run takes its folder, clears it and tries writing to it before it looks for supports. So a folder
-  that can't be used stops it at once, with nothing printed or saved. A full disk may only show later.
+- A run takes its folder, clears it and tries writing to it before it looks for supports. So a
+  folder that can't be used stops it at once, with nothing printed or saved. A full disk may only
+  show later.
 - With `--add-supports`, the pictures have the keep-outs and the longer key even if no support is
   added. A keep-out that overhangs is cut off short of the caption, the scale and the key.
 - A saved fixture has its positions, grid and clearance as they were rounded. A probe has its own

@@ -23,8 +23,8 @@ That saves board-0001.svg and board-0002.svg in out/boards, and prints:
 
 `-n` is 100 by default, and `--seed N` gives other boards. **An earlier run's board-NNNN.svg files
 in the folder are removed first.** If anything else there has such a name, the run stops and changes
-nothing. It does the same if another run is using the folder, or if the folder is read-only. The exit
-code is 0 whether or not probes fail, 2 for bad input, and 3 if the folder can't be used, or a
+nothing. It does the same if another run is using the folder, or if the folder is read-only. The
+exit code is 0 whether or not probes fail, 2 for bad input, and 3 if the folder can't be used, or a
 picture, the report or a saved fixture can't be written.
 
 A path is refused if it goes through a link in the pictures' folder that leads out of that folder,
@@ -121,9 +121,9 @@ its search, prints no report and leaves no half-written FILE.
 
 - `outline_mm` has the board's corners in order, seen from above with y going up. A slit may lead to
   a hole, and parts may touch at a point. An outline or a keep-out is refused if, once it's rounded
-  to the micrometre, any stretch of it has its inside on neither side, as when it goes out to a stray
-  corner and back. **A sliver of any width still counts as board,** so a long one takes much of the
-  warp, and can hide failures.
+  to the micrometre, any stretch of it has its inside on neither side, as when it goes out to a
+  stray corner and back. **A sliver of any width still counts as board,** so a long one takes much
+  of the warp, and can hide failures.
 - Each probe needs its own `name`. Names that differ only by white space at their ends, such as
   "TP1" and "TP1 ", count as one, and the later probe is refused. Any other difference, such as case
   or a space inside, makes two names, even if they look alike.

@@ -291,6 +291,8 @@ proof fn beyond_an_end(x: Int, y: Int, run: Int, rise: Int, part: Int, whole: In
   // The first term is far enough by itself, and none of the others takes anything away.
   prove square(whole * x - part * run) + square(whole * y - part * rise)
     == square(whole) * reach - 2 * (whole * part) * along + square(part * run) + square(part * rise)
+
+  // Scaling both sides keeps the first term far enough.
   prove if reach >= square(gap) { square(whole) * reach >= square(whole) * square(gap) }
 }
 

@@ -64,6 +64,7 @@ pub fn Warp.at(self, point: Point) -> Int {
   rounded(@unrounded(@bounds.spot(point)))
 }
 
+// Whether two plates pull any board into the same shape.
 pub spec fn Plate.holds_like(self, other: Plate) -> Bool {
   @bounds == other.bounds and identical(@pins, other.pins)
 }
@@ -75,6 +76,7 @@ pub proof fn order_changes_no_pins(outline: Outline, one: List<Point>, other: Li
     first.holds_like(second)
   }
 
+  // No two places tie, so there's only one order by position.
   permutation_sorted(by_position(one), by_position(other), (a, b) => (a.x, a.y) < (b.x, b.y))
 }
 
