@@ -1,16 +1,16 @@
-import ./fixture { parse }
-import ./samples { Layout, points }
-
-const corners = [(5.0, 5.0), (155.0, 5.0), (155.0, 95.0), (5.0, 95.0)]
+import ./contact { Stroke }
+import ./samples {
+  Layout, NewSupports, box, corner_supports, near_line, points, position_of, probes_at,
+}
 
 // It has six sites, at x = 40, 80 and 120 and y = 40 and 80.
-fn coarse(clearance: Int = 5) -> Layout {
+fn coarse(clearance: F64 = 5) -> Layout {
   Layout {
-    supports: copy corners[..],
-    probes: [(30.0, 50.0), (75.0, 8.0), (85.0, 70.0), (130.0, 15.0)],
+    supports: corner_supports,
+    probes: probes_at([(30, 50), (75, 8), (85, 70), (130, 15)]),
     warp: 2500,
     tilt: 100,
-    new_supports: "\{\"grid_mm\": 40, \"clearance_mm\": {clearance}}",
+    new_supports: NewSupports { grid_mm: 40, clearance_mm: clearance },
   }
 }
 
@@ -23,11 +23,14 @@ test "a request needs new_supports, a probe and three supports" {
   (layout, field) = each(
     (Layout {}, "new_supports"),
     (Layout { ..coarse(), probes: [], supports: [] }, "probes"),
-    (Layout { ..coarse(), supports: copy corners[..2] }, "supports_mm"),
+    (Layout { ..coarse(), supports: copy corner_supports[..2] }, "supports_mm"),
   )
 
   expect Request(layout.fixture(), 1) fails BadFixture { field: refused, .. } and refused == field
-  expect Request(Layout { ..coarse(), supports: List.filled(3, corners[0]) }.fixture(), 1) succeeds
+  expect Request(
+    Layout { ..coarse(), supports: List.filled(3, corner_supports[0]) }.fixture(),
+    1,
+  ) succeeds
 }
 
 test "no support is added if no board fails, if there's no site, or if none helps" {
@@ -45,19 +48,16 @@ test "a new support may be exactly the clearance from another, and the sites can
   (clearance, taken) = each((40.0, 2), (40.001, 1))
 
   // The only sites are at x = 40 and 80, halfway up.
-  fixture = parse(
-    `
-      {
-        "outline_mm": [[-1, -1], [121, -1], [121, 81], [-1, 81]],
-        "supports_mm": [[0, 0], [120, 0], [120, 80], [0, 80]],
-        "stroke_um": {"low": -100, "high": 100}, "warp_um": 750, "tilt_um": 0,
-        "probes": [{"name": "A", "at_mm": [-1, 40]}, {"name": "B", "at_mm": [121, 40]},
-          {"name": "C", "at_mm": [30, 0]}, {"name": "D", "at_mm": [90, 80]}],
-        "new_supports": {"grid_mm": 40, "clearance_mm": CLEARANCE}
-      }
-      `.replace("CLEARANCE", "{clearance}")
-  )
-  advice = advise(Batch(fixture, 1), 20, Request(fixture, 20))
+  layout = Layout {
+    outline: [(-1, -1), (121, -1), (121, 81), (-1, 81)],
+    supports: box(120, 80),
+    stroke: Stroke { low: -100, high: 100 },
+    warp: 750,
+    new_supports: NewSupports { grid_mm: 40, clearance_mm: clearance },
+    probes: probes_at([(-1, 40), (121, 40), (30, 0), (90, 80)]),
+  }
+
+  advice = advice_for(layout, 1, 20, 20)
   expect (advice.sites, advice.steps.size) == (2, taken)
   expect advice.steps.all(step => step.score.failed_boards > 0)
 }
@@ -69,7 +69,7 @@ test "a tie goes to the lower x, and then to the lower y" {
 }
 
 fn Layout.plus(self, site: Point) -> Layout {
-  Layout { ..self, supports: @supports + [(F64(site.x) / 1000.0, F64(site.y) / 1000.0)] }
+  Layout { ..self, supports: @supports + [position_of(site)] }
 }
 
 fn counts(score: Score) -> List<Int> { [score.tipped_boards, score.failed_boards, score.failures] }
@@ -118,14 +118,14 @@ fn plain_advice(given: Layout, seed: u64, count: Int, most: Int) -> Advice {
 test "the advice is what trying each layout's own file gives" (seed: u64, shape: u8) {
   layout = match shape % 3 {
     0 => coarse()
-    1 => Layout { ..coarse(), supports: [(5.0, 50.0), (80.0, 53.0), (155.0, 50.0)] }
+    1 => Layout { ..coarse(), supports: near_line(3) }
 
     // Here each new support rules out the sites beside it.
     else => Layout {
       ..coarse(),
-      new_supports: `{"grid_mm": 32, "clearance_mm": 33}`,
-      probes: [(150.0, 50.0), (5.0, 50.0)],
-      height: 130.0,
+      new_supports: NewSupports { grid_mm: 32, clearance_mm: 33 },
+      probes: probes_at([(150, 50), (5, 50)]),
+      outline: box(160, 130),
     }
   }
 

@@ -1,5 +1,5 @@
 import ./fixture { parse }
-import ./samples { Layout, fixture_json }
+import ./samples { Layout, box, fixture_json, probes_at }
 
 fn Board.heights(self) -> List<Int> { @readings.map(reading => reading.height) }
 
@@ -47,7 +47,7 @@ test "the surface that's drawn is the one that the probes read" (seed: u64) {
 test "a board that nothing holds has all of the fixture's warp" (seed: u64) {
   (width, height) = each((160.0, 100.0), (300.0, 20.0), (5.0, 300.0))
   warp = each(750, 40_000)
-  batch = Batch(Layout { width, height, warp }.with_probe_grid(40).fixture(), seed)
+  batch = Batch(Layout { outline: box(width, height), warp }.with_probe_grid(40).fixture(), seed)
   heights = batch.board(1).heights().sorted()
 
   // A peak on an edge may fall between the spots where the warp was measured.
@@ -55,7 +55,7 @@ test "a board that nothing holds has all of the fixture's warp" (seed: u64) {
 }
 
 test "a fixture's boards have each tilt within its tolerance about equally often" {
-  corners = [(160.0, 100.0), (160.0, 0.0)]
+  corners = probes_at([(160, 100), (160, 0)])
   batch = Batch(Layout { probes: corners, warp: 0, tilt: 2 }.fixture(), 1)
   var counts = Map<List<Int>, Int>()
   for number in 1..=2500 { counts.increment(batch.board(number).heights()) }

@@ -82,6 +82,7 @@ test "a fraction of a micrometre, or a misspelled field, isn't passed over" {
 
 test "the rules for new supports are optional, and rounded like positions" {
   expect parse(fixture_json).site_rules is none
+  expect parse_changed(`"probes":`, `"new_supports": null, "probes":`).site_rules is none
   expect parse(with_new_supports(`"grid_mm": 2.5396, "clearance_mm": 0.0005`)).site_rules
     == SiteRules { grid: 2540, clearance: 1, keep_outs: [] }
 }

@@ -4,7 +4,7 @@ import server/scenarios {
   CommandResult, check_all_or_nothing, check_concurrent, main_host, read_file, read_file_bytes,
   run_command, write_file,
 }
-import ./samples { fixture_json, with_new_supports }
+import ./samples { example_json, fixture_json, with_new_supports }
 
 // Every height is zero, so the strokes alone decide what happens.
 const flat_json = `
@@ -258,8 +258,6 @@ test "a padded name with no twin is printed as it's written" with scenarios {
     expect run("padded.json -n 1") == CommandResult { stdout: report }
   })
 }
-
-const example_json: [u8] = embed "../examples/controller.json"
 
 // This was recorded from the program. If it changes, nobody can run an old result again.
 test "the README's example prints what it always has" with scenarios {

@@ -1,7 +1,7 @@
 import ./advice { Step }
 import ./board { Batch }
 import ./fixture { SiteRules, parse }
-import ./samples { fixture_json, points }
+import ./samples { Layout, box, example_json, fixture_json, points, with_own_stroke }
 import ./score { score }
 
 test "a probe is drawn at its place, with the symbol for its contact" {
@@ -114,23 +114,10 @@ test "each class of mark has the color of its own end of the stroke" {
 }
 
 test "where only four names fit, the mildest failure goes without" {
-  source = `
-    {
-      "outline_mm": [[0, 0], [50, 0], [50, 50], [0, 50]],
-      "supports_mm": [],
-      "stroke_um": {"low": 0, "high": 0},
-      "warp_um": 0,
-      "tilt_um": 0,
-      "probes": [
-        {"name": "C", "at_mm": [25, 25], "stroke_um": {"low": 30, "high": 99}},
-        {"name": "E", "at_mm": [25, 25], "stroke_um": {"low": 10, "high": 99}},
-        {"name": "A", "at_mm": [25, 25], "stroke_um": {"low": -99, "high": -50}},
-        {"name": "D", "at_mm": [25, 25], "stroke_um": {"low": -99, "high": -20}},
-        {"name": "B", "at_mm": [25, 25], "stroke_um": {"low": 40, "high": 99}}
-      ]
-    }
-    `
-  batch = Batch(parse(source), 1)
+  probes = [("C", 30, 99), ("E", 10, 99), ("A", -99, -50), ("D", -99, -20), ("B", 40, 99)].map(
+    ((name, low, high)) => with_own_stroke(name, (25, 25), low, high)
+  )
+  batch = Batch(Layout { outline: box(50, 50), warp: 0, probes }.fixture(), 1)
   svg = draw(batch, batch.board(1)).xml()
   expect ["A", "B", "C", "D", "E"].filter(name => not svg.contains(">{name}</text>")) == ["E"]
 }
@@ -180,8 +167,6 @@ test "the key has new supports and keep-outs just when there's advice, even to a
   expect not sample_picture().contains(class)
 }
 
-const example_json: [u8] = embed "../examples/controller.json"
-
 fn pixel_of(place: Str) -> Pixel {
   [x, y] = place.split(',').filter_map(number => number.to_float()) else panic("a place is a pair")
   Pixel { x, y }
@@ -215,19 +200,11 @@ type Crowd = List<Neighbor> where it.size <= 12
 // The board is flat, so the strokes decide which probes fail.
 fn crowded_picture(crowd: Crowd, letters: Str) -> Text {
   probes = List.filled_by(crowd.size, i => {
-    (x, y) = (80 + crowd[i].x, 50 + crowd[i].y)
-    stroke = "\{\"low\": {Int(crowd[i].is_failed)}, \"high\": 9}"
-    "\{\"name\": \"{letters}{i}\", \"at_mm\": [{x}, {y}], \"stroke_um\": {stroke}}"
+    at = (F64(80 + crowd[i].x), F64(50 + crowd[i].y))
+    with_own_stroke("{letters}{i}", at, low: Int(crowd[i].is_failed), high: 9)
   })
 
-  source = """
-    \{
-      "outline_mm": [[0, 0], [160, 0], [160, 100], [0, 100]], "supports_mm": [],
-      "stroke_um": \{"low": 0, "high": 0}, "warp_um": 0, "tilt_um": 0,
-      "probes": [{probes.join(", ")}]
-    }
-    """
-  batch = Batch(parse(source), 1)
+  batch = Batch(Layout { warp: 0, probes }.fixture(), 1)
   draw(batch, batch.board(1)).xml()
 }
 

@@ -2,11 +2,11 @@ import ./board { Batch }
 import ./fixture { parse }
 import ./gaps { find_gaps }
 import ./outline { Outline, Point }
-import ./samples { Layout, fixture_json, small_shapes }
+import ./samples { Layout, fixture_json, near_line, position_of, probes_at, small_shapes }
 
 test "the warning writes a large total as a board's first line does" {
-  supports = [(5.0, 50.0), (80.0, 55.0), (155.0, 50.0)]
-  batch = Batch(Layout { supports, probes: [(40.0, 10.0)], warp: 750, tilt: 100 }.fixture(), 1)
+  layout = Layout { supports: near_line(5), probes: probes_at([(40, 10)]), warp: 750, tilt: 100 }
+  batch = Batch(layout.fixture(), 1)
   (level, tipped) = (batch.board(3), batch.board(4))
   var summary = Summary(batch.fixture)
   for i in 0..1000 {
@@ -37,21 +37,14 @@ fn is_cut_off(corners: [Point], supports: [Point], probe: Point) -> Bool {
   by_distance[least].all(support => walks_off(corners, probe, support))
 }
 
-// The probes are named P0, P1 and so on. At the largest zoom, the board is as large as any can be.
+// At the largest zoom, the board is as large as any can be.
 fn zoomed_summary(corners: [Point], supports: [Point], probes: [Point], zoom: Int) -> Text {
   places = [corners, supports, probes].map(points => {
-    points.map(at => position(Point { x: (at.x - 2) * zoom, y: (at.y - 2) * zoom }))
+    points.map(at => position_of(Point { x: (at.x - 2) * zoom, y: (at.y - 2) * zoom }))
   })
 
-  entries = List.filled_by(probes.size, i => "\{\"name\": \"P{i}\", \"at_mm\": {places[2][i]}}")
-  fixture = parse("""
-    \{
-      "outline_mm": [{places[0].join(", ")}],
-      "supports_mm": [{places[1].join(", ")}],
-      "probes": [{entries.join(", ")}],
-      "stroke_um": \{"low": 0, "high": 0}, "warp_um": 0, "tilt_um": 0
-    }
-    """)
+  layout = Layout { outline: places[0], supports: places[1], probes: probes_at(places[2]) }
+  fixture = layout.fixture()
   summary_lines(Summary(fixture), find_gaps(fixture))
 }
 
@@ -59,10 +52,11 @@ fn expect_caution(corners: [Point], supports: [Point], probes: [Point]) {
   var expected = "\nBoards: 0 (0 with failures)\nFailures: 0 (0 bottomed out, 0 lost)\n"
   if probes.find_where(probe => is_cut_off(corners, supports, probe)) is some(first) {
     count = probes.count(probe => is_cut_off(corners, supports, probe))
+    name = "TP{first + 1}"
     total = if probes.size == 1 { "1 probe" } else { "{probes.size} probes" }
     expected += """
 
-      Caution: the nearest support is across a gap for {count} of {total}, starting with P{first}.
+      Caution: the nearest support is across a gap for {count} of {total}, starting with {name}.
       The bending ignores gaps, so real boards may fail more often.
 
       """

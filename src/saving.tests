@@ -1,5 +1,5 @@
 import ./outline { Coordinate, Length, Point }
-import ./samples { Layout, fixture_json, points, with_new_supports }
+import ./samples { Layout, NewSupports, fixture_json, points, with_new_supports }
 
 test "a file has every field, the new supports last, and a line for each probe" {
   rules = `"grid_mm": 2.5396, "clearance_mm": 6, "keep_out_mm": [[[-9, -0.5], [40, 0], [0, 40]]]`
@@ -54,7 +54,8 @@ test "a name is saved as it's written" {
 }
 
 test "empty lists, and no rules for new supports, read back" {
-  fixture = Layout { new_supports: each("null", `{"grid_mm": 9, "clearance_mm": 1}`) }.fixture()
+  new_supports: NewSupports? = each(none, NewSupports { grid_mm: 9, clearance_mm: 1 })
+  fixture = Layout { new_supports }.fixture()
   expect parse(file_contents(fixture)) == fixture
 }
 

@@ -1,57 +1,53 @@
-import ./fixture { parse }
 import ./outline { Outline, max_length }
-import ./samples { Layout, points }
-
-// A board with no supports or probes.
-fn bare(outline: Str) -> Fixture {
-  parse(
-    `
-      {
-        "outline_mm": OUTLINE, "supports_mm": [], "probes": [],
-        "stroke_um": {"low": 0, "high": 0}, "warp_um": 0, "tilt_um": 0
-      }
-      `.replace("OUTLINE", outline)
-  )
-}
+import ./samples { Layout, box, points, position_of, probes_at }
 
 fn every_10_mm(clearance: Int, keep_outs: List<Outline> = []) -> SiteRules {
   SiteRules { grid: 10_000, clearance, keep_outs }
 }
 
 test "sites are on multiples of the grid, wherever the board is" {
-  expect find_sites(bare("[[-23, -14], [4, -14], [4, 7], [-23, 7]]"), every_10_mm(3000))
+  fixture = Layout { outline: [(-23, -14), (4, -14), (4, 7), (-23, 7)] }.fixture()
+  expect find_sites(fixture, every_10_mm(3000))
     == points([(-20, -10), (-20, 0), (-10, -10), (-10, 0), (0, -10), (0, 0)])
 }
 
 test "a board that falls between the grid's lines has no sites" {
-  outline = each("[[1, 0], [9, 0], [9, 90], [1, 90]]", "[[0, 1], [90, 1], [90, 9], [0, 9]]")
-  expect find_sites(bare(outline), every_10_mm(1)).is_empty()
+  layout = each(
+    Layout { outline: [(1, 0), (9, 0), (9, 90), (1, 90)] },
+    Layout { outline: [(0, 1), (90, 1), (90, 9), (0, 9)] },
+  )
+
+  expect find_sites(layout.fixture(), every_10_mm(1)).is_empty()
 }
 
 test "exactly the clearance from a probe or a support will do" {
-  room = Layout { width: 20.0, height: 20.0 }
+  room = Layout { outline: box(20, 20) }
   layout =
-    each(Layout { ..room, probes: [(13.0, 14.0)] }, Layout { ..room, supports: [(6.0, 7.0)] })
+    each(Layout { ..room, probes: probes_at([(13, 14)]) }, Layout { ..room, supports: [(6, 7)] })
   expect find_sites(layout.fixture(), every_10_mm(5000)) == points([(10, 10)])
   expect find_sites(layout.fixture(), every_10_mm(5001)).is_empty()
 }
 
 test "exactly the clearance from a keep-out's slanted edge, or from its corner, will do" {
-  fixture = Layout { width: 20.0, height: 20.0 }.fixture()
+  fixture = Layout { outline: box(20, 20) }.fixture()
   part = Outline(points(each([(17, 11), (9, 17), (30, 30)], [(13, 14), (16, 18), (16, 30)])))
   expect find_sites(fixture, every_10_mm(5000, [part])) == points([(10, 10)])
   expect find_sites(fixture, every_10_mm(5001, [part])).is_empty()
 }
 
 test "the distance to a slanted edge is exact, even on the largest board" {
-  fixture = bare("[[-1e6, -1e6], [1e6, -1e6], [1e6, -125000], [-500000, 1e6], [-1e6, 1e6]]")
+  fixture = Layout {
+    outline: [(-1e6, -1e6), (1e6, -1e6), (1e6, -125000), (-500000, 1e6), (-1e6, 1e6)],
+  }.fixture()
+
   rules = SiteRules { grid: max_length, clearance: 500_000_000, keep_outs: [] }
   expect find_sites(fixture, rules) == points([(0, 0)])
   expect find_sites(fixture, SiteRules { ..rules, clearance: 500_000_001 }).is_empty()
 }
 
 test "a site keeps clear of a slit, which has the board on both sides" {
-  fixture = bare("[[0, 0], [21, 0], [21, 15], [21, 0], [40, 0], [40, 20], [0, 20]]")
+  fixture =
+    Layout { outline: [(0, 0), (21, 0), (21, 15), (21, 0), (40, 0), (40, 20), (0, 20)] }.fixture()
   expect find_sites(fixture, every_10_mm(1000)) == points([(10, 10), (20, 10), (30, 10)])
   expect find_sites(fixture, every_10_mm(1001)) == points([(10, 10), (30, 10)])
 }
@@ -59,11 +55,11 @@ test "a site keeps clear of a slit, which has the board on both sides" {
 test "a hole in a keep-out can have a site, and a hole in the board can't" {
   outside = points([(0, 0), (40, 0), (40, 40), (0, 40), (0, 0)])
   frame = Outline(outside + points([(15, 15), (15, 25), (25, 25), (25, 15), (15, 15)]))
-  expect find_sites(Layout { width: 40.0, height: 40.0 }.fixture(), every_10_mm(1, [frame]))
+  expect find_sites(Layout { outline: box(40, 40) }.fixture(), every_10_mm(1, [frame]))
     == points([(20, 20)])
 
-  corners = frame.corners.map(corner => "[{corner.x / 1000}, {corner.y / 1000}]")
-  expect not find_sites(bare("[{corners.join(", ")}]"), every_10_mm(1)).has(points([(20, 20)])[0])
+  holed = Layout { outline: frame.corners.map(position_of) }.fixture()
+  expect not find_sites(holed, every_10_mm(1)).has(points([(20, 20)])[0])
 }
 
 test "a keep-out that covers the board leaves no sites, however far off its edges are" {
@@ -97,10 +93,9 @@ test "the sites are those that a walk along every edge allows" (
   corners = triangle.corners.map(((x, y)) => Point { x, y })
   part = Outline(corners) catch _ { return }
   layout = Layout {
-    width: 0.013,
-    height: 0.012,
+    outline: box(0.013, 0.012),
     supports: [(0.001, 0.002)],
-    probes: [(0.012, 0.009)],
+    probes: probes_at([(0.012, 0.009)]),
   }
 
   [a, b, c] = corners else panic("a triangle has three")

@@ -1,5 +1,5 @@
 import ./fixture { parse }
-import ./samples { Layout, fixture_json, points }
+import ./samples { Layout, fixture_json, near_line, points }
 import ./score { score }
 
 fn expect_plain_scores(batch: Batch, count: Int, sites: [Point]) {
@@ -23,8 +23,7 @@ test "each site gets the score of its own layout" (supports: Places, sites: Plac
 test "a site is scored as its layout is, whether or not it takes the supports out of line" (
   seed: u64,
 ) {
-  supports = [(5.0, 50.0), (80.0, 50.2), (155.0, 50.0)]
-  layout = Layout { supports, warp: each(1, 750), tilt: 1 }.with_probe_grid(2)
+  layout = Layout { supports: near_line(0.2), warp: each(1, 750), tilt: 1 }.with_probe_grid(2)
   sites = [0, 490, 510, 2000, 30_000].map(miss => Point { x: 40_000, y: 50_000 + miss })
   expect_plain_scores(Batch(layout.fixture(), seed), 2, sites)
 }
