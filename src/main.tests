@@ -4,30 +4,56 @@ import server/scenarios {
   CommandResult, check_all_or_nothing, check_concurrent, main_host, read_file, read_file_bytes,
   run_command, write_file,
 }
-import ./samples { example_json, fixture_json, with_new_supports }
+import ./contact { Stroke }
+import ./samples {
+  Layout, NewSupports, Position, TestProbe, box, corner_supports, example_json, fixture_json,
+  near_line, probes_at, with_new_supports, with_own_stroke,
+}
+
+// A 160 by 100 mm board that's held near its corners, with no probes yet.
+const usual = Layout {
+  supports: corner_supports,
+  stroke: Stroke { low: -350, high: 400 },
+  warp: 750,
+  tilt: 100,
+}
 
 // Every height is zero, so the strokes alone decide what happens.
-const flat_json = `
-  {
-    "outline_mm": [[0, 0], [50, 0], [50, 50], [0, 50]],
-    "supports_mm": [[5, 5], [45, 5], [25, 45]],
-    "stroke_um": {"low": 0, "high": 0},
-    "warp_um": 0,
-    "tilt_um": 0,
-    "probes": [
-      {"name": "exact", "at_mm": [10, 10]},
-      {"name": "tall", "at_mm": [20, 20], "stroke_um": {"low": 1, "high": 500}},
-      {"name": "short", "at_mm": [30, 30], "stroke_um": {"low": -500, "high": -20}}
-    ]
-  }
-  `
+const flat = Layout {
+  outline: box(50, 50),
+  supports: [(5, 5), (45, 5), (25, 45)],
+  stroke: Stroke { low: 0, high: 0 },
+  warp: 0,
+  tilt: 0,
+  probes: [
+    TestProbe { name: "exact", at_mm: (10, 10) },
+    with_own_stroke("tall", (20, 20), low: 1, high: 500),
+    with_own_stroke("short", (30, 30), low: -500, high: -20),
+  ],
+}
 
+// Installs the program, beside flat.json and warped.json.
 fn with_tool(scene: fn()) {
+  flat_json = flat.text()
   files: List<(Str, [u8])> = [("flat.json", flat_json), ("warped.json", fixture_json)]
   scenarios.run(main, autostart: false, files: files, scene)
 }
 
+// The same, with this layout in f.json.
+fn with_fixture(layout: Layout, scene: fn()) {
+  with_tool(() => {
+    write_file("f.json", layout.text())
+    scene()
+  })
+}
+
 fn run(arguments: Str) -> CommandResult { run_command("{arguments} --out pictures") }
+
+fn expect_report(layout: Layout, options: Str, report: Str) {
+  with_fixture(layout, () => {
+    expect run("f.json {options}") == CommandResult { stdout: report }
+  })
+}
 
 test "each board's failures are listed, and then added up" with scenarios {
   report = """
@@ -46,9 +72,7 @@ test "each board's failures are listed, and then added up" with scenarios {
     short             0     2        0 to 0  -500 to -20
 
     """
-  with_tool(() => {
-    expect run("flat.json -n 2") == CommandResult { stdout: report }
-  })
+  expect_report(flat, "-n 2", report)
 }
 
 test "a fixture that always works has no table" with scenarios {
@@ -59,10 +83,10 @@ test "a fixture that always works has no table" with scenarios {
     Failures: 0 (0 bottomed out, 0 lost)
 
     """
-  with_tool(() => {
-    write_file("good.json", flat_json.replace(`"low": 1`, `"low": 0`).replace("-20", "0"))
-    expect run("good.json -n 1") == CommandResult { stdout: report }
-  })
+  var layout = flat
+  layout.probes[1].stroke_um = Stroke { low: 0, high: 500 }
+  layout.probes[2].stroke_um = Stroke { low: -500, high: 0 }
+  expect_report(layout, "-n 1", report)
 }
 
 test "a seed repeats its boards, however many are made" with scenarios {
@@ -81,14 +105,22 @@ test "a run makes 100 boards from seed 1, unless it's told otherwise" with scena
   })
 }
 
+// How a run ends if its input is bad.
 fn refusal(message: Str) -> CommandResult {
   CommandResult { exit_code: 2, stderr: "warpcheck: {message}\n" }
 }
 
+// How a run ends if it can't use its folder, or can't save a file.
+fn file_error(message: Str) -> CommandResult {
+  CommandResult { exit_code: 3, stderr: "warpcheck: {message}\n" }
+}
+
 test "bad input exits with 2" with scenarios {
+  var off = flat
+  off.probes[1].at_mm = (20, 51)
   with_tool(() => {
-    write_file("off.json", flat_json.replace("[20, 20]", "[20, 51]"))
-    write_file("cut.json", flat_json[..20])
+    write_file("off.json", off.text())
+    write_file("cut.json", flat.text()[..20])
     expect run("off.json") == refusal("probes[1].at_mm: is off the board")
     expect run("cut.json") == refusal("the fixture: must be JSON, but ends too soon")
     expect run("none.json") == refusal(`"none.json": no such file or folder`)
@@ -100,18 +132,20 @@ fn picture_of(number: Int) -> Text {
   read_file("pictures/board-{number.zero_pad(4)}.svg") else panic("board {number} has no picture")
 }
 
-// Returns the title of each mark in a picture.
-fn marked(svg: Str) -> List<Text> {
-  svg.lines().filter(line => line.contains(`class="mark"`)).map(line => {
-    rest = line.cut_text("<title>").1 else panic("a mark has a title")
-    "{rest.cut_text("</title>").0}"
-  })
+// Returns each mark in a board's picture, whole, with its place, its title and its symbol.
+fn mark_elements(number: Int) -> List<Text> {
+  picture_of(number).lines().filter(line => line.contains(`class="mark"`)).map(line => "{line}")
+}
+
+fn title_of(element: Str) -> Text {
+  rest = element.cut_text("<title>").1 else panic("a mark has a title")
+  "{rest.cut_text("</title>").0}"
 }
 
 test "the pictures mark just the failures that are listed and counted" (seed: u16) with scenarios {
   with_tool(() => {
     report = run("warped.json -n 3 --seed {seed}").stdout
-    marks = marked(picture_of(1)) + marked(picture_of(2)) + marked(picture_of(3))
+    marks = [1, 2, 3].flat_map(number => mark_elements(number)).map(mark => title_of(mark))
     bottomed_out = marks.count(title => title.contains("bottomed out"))
     lost = marks.count(title => title.contains("lost"))
     expect report.lines().filter(line => line.starts_with("  ")).map(line => "{line.trim()}")
@@ -134,7 +168,7 @@ test "a shorter run removes the last one's extra pictures, and nothing else" wit
     expect run("flat.json -n 3").exit_code == 0
     write_file("pictures/board-3.svg", "mine")
     expect run("flat.json -n 2").exit_code == 0
-    expect marked(picture_of(2)).size == 2
+    expect mark_elements(2).size == 2
     expect read_file("pictures/board-0003.svg") is none
     expect read_file("pictures/board-3.svg") == "mine"
   })
@@ -142,8 +176,7 @@ test "a shorter run removes the last one's extra pictures, and nothing else" wit
 
 fn not_a_picture(name: Str) -> CommandResult {
   advice = "move it, or choose another --out"
-  stderr = "warpcheck: {name} in the folder isn't one of warpcheck's pictures; {advice}\n"
-  CommandResult { exit_code: 3, stderr }
+  file_error("{name} in the folder isn't one of warpcheck's pictures; {advice}")
 }
 
 const drawing = `<svg xmlns="http://www.w3.org/2000/svg"><title>Board 4711, top side</title></svg>`
@@ -159,9 +192,9 @@ test "a drawing that only has a picture's name isn't removed or replaced" with s
 
 test "a fixture that has a picture's name isn't removed" with scenarios {
   with_tool(() => {
-    write_file("pictures/board-0007.svg", flat_json)
+    write_file("pictures/board-0007.svg", flat.text())
     expect run("pictures/board-0007.svg -n 1") == not_a_picture("board-0007.svg")
-    expect read_file("pictures/board-0007.svg") == flat_json
+    expect read_file("pictures/board-0007.svg") == flat.text()
   })
 }
 
@@ -170,7 +203,7 @@ test "a folder with a picture's name stops a run before it removes anything" wit
     expect run("flat.json -n 1").exit_code == 0
     write_file("pictures/board-0002.svg/notes", "mine")
     expect run("flat.json -n 1") == not_a_picture("board-0002.svg")
-    expect marked(picture_of(1)).size == 2
+    expect mark_elements(1).size == 2
   })
 }
 
@@ -206,15 +239,18 @@ test "a bad fixture leaves the last run's pictures alone" with scenarios {
     expect run("flat.json -n 1").exit_code == 0
     write_file("bad.json", "[]")
     expect run("bad.json").exit_code == 2
-    expect marked(picture_of(1)).size == 2
+    expect mark_elements(1).size == 2
   })
 }
 
 test "a name that's another's but for padding exits with 2, and leaves the folder alone"
     with scenarios {
   (first, last) = each(("TP1", "TP1 "), ("\u{a0}GND", "GND"))
+  var twins = flat
+  twins.probes[0].name = first
+  twins.probes[2].name = last
   with_tool(() => {
-    write_file("twins.json", flat_json.replace("exact", first).replace("short", last))
+    write_file("twins.json", twins.text())
     expect run("flat.json -n 1").exit_code == 0
     before = picture_of(1)
     expect run("twins.json -n 2") == refusal("probes[2].name: another probe is named {first}")
@@ -224,20 +260,18 @@ test "a name that's another's but for padding exits with 2, and leaves the folde
 }
 
 test "a padded name with no twin is printed as it's written" with scenarios {
-  source = `
-    {
-      "outline_mm": [[0, 0], [160, 0], [160, 100], [0, 100]],
-      "supports_mm": [[5, 5], [155, 5], [155, 95], [5, 95]],
-      "stroke_um": {"low": 1, "high": 400},
-      "warp_um": 0,
-      "tilt_um": 0,
-      "probes": [
-        {"name": "TP1 ", "at_mm": [20, 20]},
-        {"name": "tp1", "at_mm": [30, 20]},
-        {"name": "TP 1", "at_mm": [40, 20]}
-      ]
-    }
-    `
+  layout = Layout {
+    ..usual,
+    stroke: Stroke { low: 1, high: 400 },
+    warp: 0,
+    tilt: 0,
+    probes: [
+      TestProbe { name: "TP1 ", at_mm: (20, 20) },
+      TestProbe { name: "tp1", at_mm: (30, 20) },
+      TestProbe { name: "TP 1", at_mm: (40, 20) },
+    ],
+  }
+
   report = """
     Board 1: 3 of 3 probes failed
       TP1  bottomed out at 0 µm, 1 µm beyond its stroke
@@ -253,10 +287,7 @@ test "a padded name with no twin is printed as it's written" with scenarios {
     TP 1              1     0        0 to 0   +1 to +400
 
     """
-  with_tool(() => {
-    write_file("padded.json", source)
-    expect run("padded.json -n 1") == CommandResult { stdout: report }
-  })
+  expect_report(layout, "-n 1", report)
 }
 
 // This was recorded from the program. If it changes, nobody can run an old result again.
@@ -343,21 +374,12 @@ test "two runs at once on one folder end as if they had taken turns" with scenar
   })
 }
 
-// The middle support is 5 mm out of line.
-const near_line_json = `
-  {
-    "outline_mm": [[0, 0], [160, 0], [160, 100], [0, 100]],
-    "supports_mm": [[5, 50], [80, 55], [155, 50]],
-    "stroke_um": {"low": -350, "high": 400},
-    "warp_um": 750,
-    "tilt_um": 100,
-    "probes": [
-      {"name": "TP1", "at_mm": [40, 10]},
-      {"name": "TP2", "at_mm": [80, 50]},
-      {"name": "TP3", "at_mm": [120, 95]}
-    ]
-  }
-  `
+// Its supports are nearly in a line.
+const tippy = Layout {
+  ..usual,
+  supports: near_line(5),
+  probes: probes_at([(40, 10), (80, 50), (120, 95)]),
+}
 
 test "a report ends with a warning if the supports tip any board" with scenarios {
   report = """
@@ -383,10 +405,9 @@ test "a report ends with a warning if the supports tip any board" with scenarios
     Supports that are nearly in a line, or close together, can do this. Spread them out.
 
     """
-  with_tool(() => {
-    write_file("tipped.json", near_line_json)
-    expect run("tipped.json -n 4") == CommandResult { stdout: report }
-    expect [1, 2, 3, 4].map(number => marked(picture_of(number)).size) == [2, 2, 0, 2]
+  with_fixture(tippy, () => {
+    expect run("f.json -n 4") == CommandResult { stdout: report }
+    expect [1, 2, 3, 4].map(number => mark_elements(number).size) == [2, 2, 0, 2]
   })
 }
 
@@ -399,23 +420,16 @@ test "supports that count as in a line get no warning" with scenarios {
     Failures: 0 (0 bottomed out, 0 lost)
 
     """
-  with_tool(() => {
-    write_file("line.json", near_line_json.replace("[80, 55]", "[80, 50.5]"))
-    expect run("line.json -n 2") == CommandResult { stdout: report }
-  })
+  expect_report(Layout { ..tippy, supports: near_line(0.5) }, "-n 2", report)
 }
 
 // On board 1, TP1 is at +2350 µm, which is exactly the limit. No probe leaves this stroke.
-const at_limit_json = `
-  {
-    "outline_mm": [[0, 0], [160, 0], [160, 100], [0, 100]],
-    "supports_mm": [[5, 50], [80, 52], [155, 50]],
-    "stroke_um": {"low": -9000, "high": 9000},
-    "warp_um": 750,
-    "tilt_um": 100,
-    "probes": [{"name": "TP1", "at_mm": [80, 30.86]}]
-  }
-  `
+const at_limit = Layout {
+  ..usual,
+  supports: near_line(2),
+  stroke: Stroke { low: -9000, high: 9000 },
+  probes: probes_at([(80, 30.86)]),
+}
 
 test "a height exactly at the limit gets no warning" with scenarios {
   report = """
@@ -425,14 +439,11 @@ test "a height exactly at the limit gets no warning" with scenarios {
     Failures: 0 (0 bottomed out, 0 lost)
 
     """
-  with_tool(() => {
-    write_file("limit.json", at_limit_json)
-    expect run("limit.json -n 1") == CommandResult { stdout: report }
-  })
+  expect_report(at_limit, "-n 1", report)
 }
 
 test "a board can be tipped with no failures, and a tie names the first probe" with scenarios {
-  tied = `}, {"name": "TP9", "at_mm": [80, 73.17]}, {"name": "TP2", "at_mm": [80, 73.17]}]`
+  tied = ["TP9", "TP2"].map(name => TestProbe { name, at_mm: (80, 73.17) })
   report = """
     Board 1: 0 of 3 probes failed
 
@@ -443,27 +454,18 @@ test "a board can be tipped with no failures, and a tie names the first probe" w
     Supports that are nearly in a line, or close together, can do this. Spread them out.
 
     """
-  with_tool(() => {
-    write_file("tied.json", at_limit_json.replace("}]", tied))
-    expect run("tied.json -n 1") == CommandResult { stdout: report }
-  })
+  expect_report(Layout { ..at_limit, probes: at_limit.probes + tied }, "-n 1", report)
 }
 
 test "a run that stops early has no warning, though it has tipped a board" with scenarios {
-  with_tool(() => {
-    write_file("tipped.json", near_line_json)
-    expect run("tipped.json -n 2").stdout.contains("Warning: the supports tip 1 of 2 boards")
+  with_fixture(tippy, () => {
+    expect run("f.json -n 2").stdout.contains("Warning: the supports tip 1 of 2 boards")
     main_host().edit_disk(disk => disk.free_bytes = 100)
-    result = run("tipped.json -n 4")
+    result = run("f.json -n 4")
     expect result.exit_code == 3
     expect result.stdout.ends_with("TP3 lost at +2853 µm, 2453 µm beyond its stroke\n")
     expect not result.stderr.contains("Warning")
   })
-}
-
-// Returns each mark in a board's picture, with its place and its symbol.
-fn marks_of(number: Int) -> Text {
-  picture_of(number).lines().filter(line => line.contains(`class="mark"`)).join("\n")
 }
 
 fn spacious_json() -> Text { with_new_supports(`"grid_mm": 32.5, "clearance_mm": 6`) }
@@ -508,7 +510,7 @@ test "appending the new supports gives the rest of the report, and the same mark
   with_tool(() => {
     write_file("spacious.json", spacious_json())
     report = run("spacious.json -n 2 --seed {seed} --add-supports 3").stdout
-    marks = (marks_of(1), marks_of(2))
+    marks = (mark_elements(1), mark_elements(2))
 
     // One is the key's.
     expect picture_of(2).count(`class="new-support"`) == report.count("\nAdd ") + 1
@@ -519,35 +521,19 @@ test "appending the new supports gives the rest of the report, and the same mark
     write_file("mine.json", spacious_json().replace("[5, 95]", "[5, 95]{added.join("")}"))
     rest = report.find_bytes("Board 1:") else panic("a report has boards")
     expect run("mine.json -n 2 --seed {seed}") == CommandResult { stdout: report[rest..] }
-    expect (marks_of(1), marks_of(2)) == marks
-  })
-}
-
-fn expect_report(source: Str, options: Str, report: Str) {
-  with_tool(() => {
-    write_file("fixture.json", source)
-    expect run("fixture.json {options}") == CommandResult { stdout: report }
+    expect (mark_elements(1), mark_elements(2)) == marks
   })
 }
 
 test "one support is suggested if that's enough, though three were allowed" with scenarios {
-  source = `
-    {
-      "outline_mm": [[0, 0], [160, 0], [160, 100], [0, 100]],
-      "supports_mm": [[5, 5], [155, 5], [155, 95], [5, 95]],
-      "stroke_um": {"low": -200, "high": 200},
-      "warp_um": 750,
-      "tilt_um": 50,
-      "probes": [
-        {"name": "TP1", "at_mm": [30, 50]},
-        {"name": "TP2", "at_mm": [70, 30]},
-        {"name": "TP3", "at_mm": [85, 70]},
-        {"name": "TP4", "at_mm": [130, 45]},
-        {"name": "TP5", "at_mm": [75, 8]}
-      ],
-      "new_supports": {"grid_mm": 10, "clearance_mm": 6}
-    }
-    `
+  layout = Layout {
+    ..usual,
+    stroke: Stroke { low: -200, high: 200 },
+    tilt: 50,
+    new_supports: NewSupports { grid_mm: 10, clearance_mm: 6 },
+    probes: probes_at([(30, 50), (70, 30), (85, 70), (130, 45), (75, 8)]),
+  }
+
   report = """
     Sites: 127
 
@@ -566,30 +552,28 @@ test "one support is suggested if that's enough, though three were allowed" with
     Failures: 0 (0 bottomed out, 0 lost)
 
     """
-  expect_report(source, "-n 4 --add-supports 3", report)
+  expect_report(layout, "-n 4 --add-supports 3", report)
 }
 
 test "new supports stay out of keep-outs, and may be at negative or fractional positions"
     with scenarios {
-  source = `
-    {
-      "outline_mm": [[-80, -50], [80, -50], [80, 15], [30, 15], [30, 50], [-80, 50]],
-      "supports_mm": [[-75, -45], [75, -45], [75, 10], [25, 45], [-75, 45]],
-      "stroke_um": {"low": -150, "high": 150},
-      "warp_um": 750,
-      "tilt_um": 0,
-      "probes": [
-        {"name": "TP1", "at_mm": [-50, 0]},
-        {"name": "TP2", "at_mm": [-10, -20]},
-        {"name": "TP3", "at_mm": [0, 20]},
-        {"name": "TP4", "at_mm": [50, -10]}
+  layout = Layout {
+    ..usual,
+    outline: [(-80, -50), (80, -50), (80, 15), (30, 15), (30, 50), (-80, 50)],
+    supports: [(-75, -45), (75, -45), (75, 10), (25, 45), (-75, 45)],
+    stroke: Stroke { low: -150, high: 150 },
+    tilt: 0,
+    new_supports: NewSupports {
+      grid_mm: 12.5,
+      clearance_mm: 5,
+      keep_out_mm: [
+        [(-20, -32.5), (20, -32.5), (20, 7.5), (-20, 7.5)],
+        [(10, -60), (45, -60), (45, -20), (10, -20)],
       ],
-      "new_supports": {"grid_mm": 12.5, "clearance_mm": 5, "keep_out_mm": [
-        [[-20, -32.5], [20, -32.5], [20, 7.5], [-20, 7.5]],
-        [[10, -60], [45, -60], [45, -20], [10, -20]]
-      ]}
-    }
-    `
+    },
+    probes: probes_at([(-50, 0), (-10, -20), (0, 20), (50, -10)]),
+  }
+
   report = """
     Sites: 63
 
@@ -609,25 +593,16 @@ test "new supports stay out of keep-outs, and may be at negative or fractional p
     Failures: 0 (0 bottomed out, 0 lost)
 
     """
-  expect_report(source, "-n 4 --seed 7 --add-supports 2", report)
+  expect_report(layout, "-n 4 --seed 7 --add-supports 2", report)
 }
 
 test "a support is suggested for boards that tip, though none fail" with scenarios {
-  source = `
-    {
-      "outline_mm": [[0, 0], [160, 0], [160, 100], [0, 100]],
-      "supports_mm": [[5, 50], [80, 55], [155, 50]],
-      "stroke_um": {"low": -9000, "high": 9000},
-      "warp_um": 750,
-      "tilt_um": 100,
-      "probes": [
-        {"name": "TP1", "at_mm": [40, 10]},
-        {"name": "TP2", "at_mm": [80, 50]},
-        {"name": "TP3", "at_mm": [120, 95]}
-      ],
-      "new_supports": {"grid_mm": 20, "clearance_mm": 5}
-    }
-    `
+  layout = Layout {
+    ..tippy,
+    stroke: Stroke { low: -9000, high: 9000 },
+    new_supports: NewSupports { grid_mm: 20, clearance_mm: 5 },
+  }
+
   report = """
     Sites: 28
 
@@ -646,25 +621,18 @@ test "a support is suggested for boards that tip, though none fail" with scenari
     Failures: 0 (0 bottomed out, 0 lost)
 
     """
-  expect_report(source, "-n 4 --add-supports 2", report)
+  expect_report(layout, "-n 4 --add-supports 2", report)
 }
 
 test "a step that's no gain is kept if it leads to one" with scenarios {
-  source = `
-    {
-      "outline_mm": [[0, 0], [160, 0], [160, 100], [0, 100]],
-      "supports_mm": [[5, 5], [155, 5], [80, 95]],
-      "stroke_um": {"low": -60, "high": 100},
-      "warp_um": 750,
-      "tilt_um": 100,
-      "probes": [
-        {"name": "TP1", "at_mm": [23, 73]},
-        {"name": "TP2", "at_mm": [29, 51]},
-        {"name": "TP3", "at_mm": [154, 12]}
-      ],
-      "new_supports": {"grid_mm": 20, "clearance_mm": 20}
-    }
-    `
+  layout = Layout {
+    ..usual,
+    supports: [(5, 5), (155, 5), (80, 95)],
+    stroke: Stroke { low: -60, high: 100 },
+    new_supports: NewSupports { grid_mm: 20, clearance_mm: 20 },
+    probes: probes_at([(23, 73), (29, 51), (154, 12)]),
+  }
+
   report = """
     Sites: 20
 
@@ -684,28 +652,17 @@ test "a step that's no gain is kept if it leads to one" with scenarios {
     Failures: 0 (0 bottomed out, 0 lost)
 
     """
-  expect_report(source, "-n 3 --add-supports 5", report)
+  expect_report(layout, "-n 3 --add-supports 5", report)
 }
 
 test "steps after the best layout are dropped" with scenarios {
-  source = `
-    {
-      "outline_mm": [[0, 0], [160, 0], [160, 100], [0, 100]],
-      "supports_mm": [[5, 5], [155, 5], [155, 95], [5, 95]],
-      "stroke_um": {"low": -100, "high": 60},
-      "warp_um": 750,
-      "tilt_um": 100,
-      "probes": [
-        {"name": "TP1", "at_mm": [127, 24]},
-        {"name": "TP2", "at_mm": [28, 13]},
-        {"name": "TP3", "at_mm": [10, 56]},
-        {"name": "TP4", "at_mm": [145, 42]},
-        {"name": "TP5", "at_mm": [20, 33]},
-        {"name": "TP6", "at_mm": [138, 73]}
-      ],
-      "new_supports": {"grid_mm": 20, "clearance_mm": 12}
-    }
-    `
+  layout = Layout {
+    ..usual,
+    stroke: Stroke { low: -100, high: 60 },
+    new_supports: NewSupports { grid_mm: 20, clearance_mm: 12 },
+    probes: probes_at([(127, 24), (28, 13), (10, 56), (145, 42), (20, 33), (138, 73)]),
+  }
+
   report = """
     Sites: 22
 
@@ -729,25 +686,22 @@ test "steps after the best layout are dropped" with scenarios {
     TP5               0     1     +4 to +70  -100 to +60
 
     """
-  expect_report(source, "-n 3 --add-supports 5", report)
+  expect_report(layout, "-n 3 --add-supports 5", report)
 }
 
 test "a probe on a support is judged by its tilt and its own stroke" with scenarios {
-  source = `
-    {
-      "outline_mm": [[0, 0], [160, 0], [160, 100], [0, 100]],
-      "supports_mm": [[5, 5], [155, 5], [155, 95], [5, 95]],
-      "stroke_um": {"low": -250, "high": 250},
-      "warp_um": 750,
-      "tilt_um": 50,
-      "probes": [
-        {"name": "TP1", "at_mm": [70, 30]},
-        {"name": "TP2", "at_mm": [85, 70]},
-        {"name": "GND", "at_mm": [5, 5], "stroke_um": {"low": -60, "high": 60}}
-      ],
-      "new_supports": {"grid_mm": 20, "clearance_mm": 5}
-    }
-    `
+  layout = Layout {
+    ..usual,
+    stroke: Stroke { low: -250, high: 250 },
+    tilt: 50,
+    new_supports: NewSupports { grid_mm: 20, clearance_mm: 5 },
+    probes: [
+      TestProbe { name: "TP1", at_mm: (70, 30) },
+      TestProbe { name: "TP2", at_mm: (85, 70) },
+      with_own_stroke("GND", (5, 5), low: -60, high: 60),
+    ],
+  }
+
   report = """
     Sites: 28
 
@@ -765,24 +719,19 @@ test "a probe on a support is judged by its tilt and its own stroke" with scenar
     Failures: 0 (0 bottomed out, 0 lost)
 
     """
-  expect_report(source, "-n 3 --add-supports 1", report)
+  expect_report(layout, "-n 3 --add-supports 1", report)
 }
 
 test "no support is added if none would help" with scenarios {
-  source = `
-    {
-      "outline_mm": [[0, 0], [160, 0], [160, 100], [0, 100]],
-      "supports_mm": [[5, 5], [155, 5], [155, 95], [5, 95]],
-      "stroke_um": {"low": -50, "high": 50},
-      "warp_um": 0,
-      "tilt_um": 300,
-      "probes": [
-        {"name": "TP1", "at_mm": [30, 50]},
-        {"name": "TP2", "at_mm": [130, 45]}
-      ],
-      "new_supports": {"grid_mm": 40, "clearance_mm": 5}
-    }
-    `
+  layout = Layout {
+    ..usual,
+    stroke: Stroke { low: -50, high: 50 },
+    warp: 0,
+    tilt: 300,
+    new_supports: NewSupports { grid_mm: 40, clearance_mm: 5 },
+    probes: probes_at([(30, 50), (130, 45)]),
+  }
+
   report = """
     Sites: 6
 
@@ -806,26 +755,27 @@ test "no support is added if none would help" with scenarios {
     TP2               1     1    -74 to +73   -50 to +50
 
     """
-  expect_report(source, "-n 2 --add-supports 2", report)
+  expect_report(layout, "-n 2 --add-supports 2", report)
 }
 
-const chamfered_json = `
-  {
-    "outline_mm": [[-60, -40], [60, -40], [60, 20], [35, 40], [-60, 40]],
-    "supports_mm": [[-55, -35], [55, -35], [50, 15], [-55, 35]],
-    "stroke_um": {"low": -90, "high": 90},
-    "warp_um": 750,
-    "tilt_um": 30,
-    "probes": [
-      {"name": "TP1", "at_mm": [-40, 2.54]},
-      {"name": "TP2", "at_mm": [-5, -22]},
-      {"name": "VBAT", "at_mm": [8, 27.5], "stroke_um": {"low": -60, "high": 120}},
-      {"name": "TP4", "at_mm": [38, -8]}
-    ],
-    "new_supports": {"grid_mm": 12.5, "clearance_mm": 5,
-      "keep_out_mm": [[[-15, -10], [15, -10], [15, 15], [-15, 15]]]}
-  }
-  `
+const chamfered = Layout {
+  ..usual,
+  outline: [(-60, -40), (60, -40), (60, 20), (35, 40), (-60, 40)],
+  supports: [(-55, -35), (55, -35), (50, 15), (-55, 35)],
+  stroke: Stroke { low: -90, high: 90 },
+  tilt: 30,
+  new_supports: NewSupports {
+    grid_mm: 12.5,
+    clearance_mm: 5,
+    keep_out_mm: [[(-15, -10), (15, -10), (15, 15), (-15, 15)]],
+  },
+  probes: [
+    TestProbe { name: "TP1", at_mm: (-40, 2.54) },
+    TestProbe { name: "TP2", at_mm: (-5, -22) },
+    with_own_stroke("VBAT", (8, 27.5), low: -60, high: 120),
+    TestProbe { name: "TP4", at_mm: (38, -8) },
+  ],
+}
 
 test "a saved fixture gives the rest of the report, and can start another round" with scenarios {
   advice = """
@@ -877,8 +827,7 @@ test "a saved fixture gives the rest of the report, and can start another round"
     Failures: 0 (0 bottomed out, 0 lost)
 
     """
-  with_tool(() => {
-    write_file("f.json", chamfered_json)
+  with_fixture(chamfered, () => {
     expect run("f.json -n 4 --seed 3 --add-supports 2 --save best.json")
       == CommandResult { stdout: advice + report }
     expect run("best.json -n 4 --seed 3") == CommandResult { stdout: report }
@@ -892,21 +841,21 @@ test "a saved fixture gives the rest of the report, and can start another round"
 }
 
 test "a fixture is saved though no support is added, and from the working folder" with scenarios {
-  source = `
-    {
-      "outline_mm": [[0, 0], [100, 0], [100, 60], [0, 60]],
-      "supports_mm": [[5.0004, 5], [95, 4.9996], [50.12345, 55]],
-      "stroke_um": {"low": -100, "high": 100},
-      "warp_um": 900,
-      "tilt_um": 40,
-      "probes": [
-        {"name": "J1 \"A\"\\2", "at_mm": [10.00049, 50]},
-        {"name": " 5 V ±2 % ", "at_mm": [50, 0.001], "stroke_um": {"low": 0, "high": 0}},
-        {"name": "Ω1", "at_mm": [92.5, 52], "stroke_um": {"low": -100, "high": 100}}
-      ],
-      "new_supports": {"grid_mm": 10, "clearance_mm": 40}
-    }
-    `
+  layout = Layout {
+    ..usual,
+    outline: box(100, 60),
+    supports: [(5.0004, 5), (95, 4.9996), (50.12345, 55)],
+    stroke: Stroke { low: -100, high: 100 },
+    warp: 900,
+    tilt: 40,
+    new_supports: NewSupports { grid_mm: 10, clearance_mm: 40 },
+    probes: [
+      TestProbe { name: `J1 "A"\2`, at_mm: (10.00049, 50) },
+      with_own_stroke(" 5 V ±2 % ", (50, 0.001), low: 0, high: 0),
+      with_own_stroke("Ω1", (92.5, 52), low: -100, high: 100),
+    ],
+  }
+
   advice = """
     Sites: 0
 
@@ -937,7 +886,7 @@ test "a fixture is saved though no support is added, and from the working folder
 
     """
   with_tool(() => {
-    write_file("jobs/f.json", source)
+    write_file("jobs/f.json", layout.text())
     expect run("jobs/f.json -n 2 --add-supports 1 --save kept.json")
       == CommandResult { stdout: advice + report }
     expect run("kept.json -n 2") == CommandResult { stdout: report }
@@ -945,8 +894,7 @@ test "a fixture is saved though no support is added, and from the working folder
 }
 
 test "--save without --add-supports is refused before anything is written" with scenarios {
-  with_tool(() => {
-    write_file("f.json", chamfered_json)
+  with_fixture(chamfered, () => {
     expect run("f.json -n 2 --save best.json")
       == refusal("--save needs --add-supports (see --help)")
     expect read_file("best.json") is none and read_file("pictures/board-0001.svg") is none
@@ -955,28 +903,22 @@ test "--save without --add-supports is refused before anything is written" with 
 
 fn save_as(file: Str) -> CommandResult { run("f.json -n 1 --add-supports 1 --save {file}") }
 
-fn unsaved(message: Str) -> CommandResult {
-  CommandResult { exit_code: 3, stderr: "warpcheck: {message}\n" }
-}
-
 fn taken(file: Str) -> CommandResult {
-  unsaved("{file} already exists, and is never replaced; choose another --save")
+  file_error("{file} already exists, and is never replaced; choose another --save")
 }
 
 test "no folder is made for the saved fixture, and without one there's no report" with scenarios {
   file = each("nowhere/best.json", "pictures/below/best.json")
-  with_tool(() => {
-    write_file("f.json", chamfered_json)
-    expect save_as(file) == unsaved("\"{file}\": no such file or folder")
+  with_fixture(chamfered, () => {
+    expect save_as(file) == file_error("\"{file}\": no such file or folder")
     expect read_file(file) is none
   })
 }
 
 test "a full disk leaves no part of the saved fixture, and no report" with scenarios {
-  with_tool(() => {
-    write_file("f.json", chamfered_json)
+  with_fixture(chamfered, () => {
     main_host().edit_disk(disk => disk.free_bytes = 100)
-    expect save_as("best.json") == unsaved(`"best.json": the disk is full`)
+    expect save_as("best.json") == file_error(`"best.json": the disk is full`)
     expect read_file("best.json") is none
   })
 }
@@ -984,8 +926,7 @@ test "a full disk leaves no part of the saved fixture, and no report" with scena
 test "--save doesn't replace a file of the user's, or the fixture itself" (own: List<u8>)
     with scenarios {
   file = each("notes", "pictures/notes", "f.json", "./f.json")
-  with_tool(() => {
-    write_file("f.json", chamfered_json)
+  with_fixture(chamfered, () => {
     write_file("notes", own)
     write_file("pictures/notes", own)
     before = read_file_bytes(file.trim_prefix("./"))
@@ -997,26 +938,24 @@ test "--save doesn't replace a file of the user's, or the fixture itself" (own: 
 test "--save changes no report or picture, and its file gives the same marks" (seed: u16)
     with scenarios {
   options = "-n 2 --seed {seed}"
-  with_tool(() => {
-    write_file("f.json", chamfered_json)
+  with_fixture(chamfered, () => {
     plain = run("f.json {options} --add-supports 2")
     pictures = (picture_of(1), picture_of(2))
-    marks = (marks_of(1), marks_of(2))
+    marks = (mark_elements(1), mark_elements(2))
     expect run("f.json {options} --add-supports 2 --save pictures/best.json") == plain
     expect (picture_of(1), picture_of(2)) == pictures
 
     rest = plain.stdout.find_bytes("Board 1:") else panic("a report has boards")
     expect run("pictures/best.json {options}") == CommandResult { stdout: plain.stdout[rest..] }
-    expect (marks_of(1), marks_of(2)) == marks
+    expect (mark_elements(1), mark_elements(2)) == marks
   })
 }
 
 test "the saved fixture can't have a picture's name in the pictures' folder" with scenarios {
   name = each("board-0001.svg", "board-0099.svg")
   file = each("pictures/{name}", "./pictures/../pictures/{name}")
-  with_tool(() => {
-    write_file("f.json", chamfered_json)
-    expect save_as(file) == unsaved("{file} is a picture's name; choose another --save")
+  with_fixture(chamfered, () => {
+    expect save_as(file) == file_error("{file} is a picture's name; choose another --save")
     expect read_file("pictures/{name}") is none
     expect save_as(each(name, "pictures/{name}.json")).exit_code == 0
   })
@@ -1024,8 +963,7 @@ test "the saved fixture can't have a picture's name in the pictures' folder" wit
 
 test "a command can be run again, but doesn't replace an edit or another suggestion"
     with scenarios {
-  with_tool(() => {
-    write_file("f.json", chamfered_json)
+  with_fixture(chamfered, () => {
     first = save_as("best.json")
     saved = read_file("best.json") else panic("the fixture was saved")
     expect save_as("best.json") == first
@@ -1040,8 +978,7 @@ test "a command can be run again, but doesn't replace an edit or another suggest
 }
 
 test "two runs at once that save one file end as if they had taken turns" with scenarios {
-  with_tool(() => {
-    write_file("f.json", chamfered_json)
+  with_fixture(chamfered, () => {
     command = "f.json -n 1 --add-supports 1 --save best.json"
     check_concurrent("{command} --out one", "{command} --out other --seed {each(1, 2, 3)}")
   })
@@ -1049,8 +986,7 @@ test "two runs at once that save one file end as if they had taken turns" with s
 
 test "a kill, a power cut or a failing disk leaves all of the saved fixture or none"
     with scenarios {
-  with_tool(() => {
-    write_file("f.json", chamfered_json)
+  with_fixture(chamfered, () => {
     check_all_or_nothing(
       "f.json -n 1 --add-supports 1 --save best.json --out pictures",
       reads: ["best.json -n 1 --out check"],
@@ -1059,75 +995,53 @@ test "a kill, a power cut or a failing disk leaves all of the saved fixture or n
   })
 }
 
-// The words in capitals are for `board_json` to fill in.
-const plain_json = `
-  {
-    "outline_mm": OUTLINE,
-    "supports_mm": SUPPORTS,
-    "stroke_um": {"low": -350, "high": 400},
-    "warp_um": 750,
-    "tilt_um": 100,
-    "probes": [PROBES]
-  }
-  `
-
-const plain_outline = "[[0, 0], [160, 0], [160, 100], [0, 100]]"
-const plain_supports = "[[5, 5], [155, 5], [155, 95], [5, 95]]"
-
-// The probes are named TP1, TP2 and so on.
-fn board_json(outline: Str, supports: Str, probes: [Str]) -> Text {
-  entries = List.filled_by(probes.size, i => "\{\"name\": \"TP{i + 1}\", \"at_mm\": {probes[i]}}")
-  plain_json
-    .replace("OUTLINE", outline)
-    .replace("SUPPORTS", supports)
-    .replace("PROBES", entries.join(", "))
-}
-
-fn plus_new_supports(source: Str, rules: Str) -> Text {
-  source.replace(`"probes":`, "\"new_supports\": \{{rules}}, \"probes\":")
-}
-
-fn expect_stray(source: Str, field: Str, stretch: Str, shape: Str) {
+fn expect_stray(layout: Layout, field: Str, stretch: Str, shape: Str) {
   reason = "has a stretch from {stretch} with {shape} on neither side; look for a stray corner"
-  with_tool(() => {
-    write_file("f.json", source)
-    expect run("f.json -n 1") == refusal("{field}: {reason}")
-  })
+  with_fixture(layout, () => { expect run("f.json -n 1") == refusal("{field}: {reason}") })
 }
 
 test "an outline with a stray corner is refused, even if rounding took its width" with scenarios {
-  back = each("50", "50.0004")
-  outline = "[[0, 0], [160, 0], [160, 50], [320, 50], [160, {back}], [160, 100], [0, 100]]"
-  source = board_json(outline, plain_supports, ["[80, 50]"])
-  expect_stray(source, "outline_mm", "[160, 50] to [320, 50]", "the board")
+  back = each(50.0, 50.0004)
+  layout = Layout {
+    ..usual,
+    outline: [(0, 0), (160, 0), (160, 50), (320, 50), (160, back), (160, 100), (0, 100)],
+    probes: probes_at([(80, 50)]),
+  }
+
+  expect_stray(layout, "outline_mm", "[160, 50] to [320, 50]", "the board")
 }
 
 test "two parts that are joined by a line are refused" with scenarios {
-  outline = "[[0, 0], [60, 0], [60, 50], [100, 50], [100, 0], [160, 0], "
-    + "[160, 100], [100, 100], [100, 50], [60, 50], [60, 100], [0, 100]]"
-  source = board_json(outline, plain_supports, ["[30, 50]"])
-  expect_stray(source, "outline_mm", "[60, 50] to [100, 50]", "the board")
+  lower: List<Position> = [(0, 0), (60, 0), (60, 50), (100, 50), (100, 0), (160, 0)]
+  upper: List<Position> = [(160, 100), (100, 100), (100, 50), (60, 50), (60, 100), (0, 100)]
+  layout = Layout { ..usual, outline: lower + upper, probes: probes_at([(30, 50)]) }
+  expect_stray(layout, "outline_mm", "[60, 50] to [100, 50]", "the board")
 }
 
 test "a keep-out with an edge that overshoots its corner is refused" with scenarios {
-  rules = `"grid_mm": 10, "clearance_mm": 4, `
-    + `"keep_out_mm": [[[20, 20], [60, 20], [40, 20], [40, 40], [20, 40]]]`
-  source = plus_new_supports(board_json(plain_outline, plain_supports, ["[80, 50]"]), rules)
-  expect_stray(source, "new_supports.keep_out_mm[0]", "[40, 20] to [60, 20]", "the keep-out")
+  part: List<Position> = [(20, 20), (60, 20), (40, 20), (40, 40), (20, 40)]
+  new_supports = NewSupports { grid_mm: 10, clearance_mm: 4, keep_out_mm: [part] }
+  layout = Layout { ..usual, new_supports, probes: probes_at([(80, 50)]) }
+  expect_stray(layout, "new_supports.keep_out_mm[0]", "[40, 20] to [60, 20]", "the keep-out")
 }
 
 // A slot cuts this board into two tongues, which are joined on the left.
-const tongues = "[[0, 0], [160, 0], [160, 49], [20, 49], [20, 51], [160, 51], [160, 100], [0, 100]]"
+const tongues = Layout {
+  ..usual,
+  outline: [(0, 0), (160, 0), (160, 49), (20, 49), (20, 51), (160, 51), (160, 100), (0, 100)],
+}
 
 // The probe is at the tip of the upper tongue, which has no support there.
-fn free_tongue_json(rules: Str) -> Text {
-  plus_new_supports(board_json(tongues, "[[5, 5], [5, 95], [155, 5]]", ["[155, 55]"]), rules)
+const free_tongue = Layout {
+  ..tongues,
+  supports: [(5, 5), (5, 95), (155, 5)],
+  probes: probes_at([(155, 55)]),
 }
 
 test "a suggestion that holds a probe from across a slot comes with a caution" with scenarios {
-  source = free_tongue_json(
-    `"grid_mm": 5, "clearance_mm": 4, "keep_out_mm": [[[20, 51], [160, 51], [160, 100], [20, 100]]]`
-  )
+  upper_tongue: List<Position> = [(20, 51), (160, 51), (160, 100), (20, 100)]
+  new_supports = NewSupports { grid_mm: 5, clearance_mm: 4, keep_out_mm: [upper_tongue] }
+  layout = Layout { ..free_tongue, new_supports }
   report = """
     Sites: 306
 
@@ -1149,10 +1063,11 @@ test "a suggestion that holds a probe from across a slot comes with a caution" w
     The bending ignores gaps, so real boards may fail more often.
 
     """
-  expect_report(source, "-n 4 --add-supports 1", report)
+  expect_report(layout, "-n 4 --add-supports 1", report)
 }
 
 test "a suggestion that puts a support on the probe's own tongue has no caution" with scenarios {
+  layout = Layout { ..free_tongue, new_supports: NewSupports { grid_mm: 30, clearance_mm: 4 } }
   report = """
     Sites: 15
 
@@ -1171,17 +1086,17 @@ test "a suggestion that puts a support on the probe's own tongue has no caution"
     Failures: 0 (0 bottomed out, 0 lost)
 
     """
-  expect_report(
-    free_tongue_json(`"grid_mm": 30, "clearance_mm": 4`),
-    "-n 4 --add-supports 1",
-    report,
-  )
+  expect_report(layout, "-n 4 --add-supports 1", report)
 }
 
 // TP1 is as near to a support on its own tongue as to one on the other, and TP5 is on a support.
 test "the caution counts the probes that are across a gap, and names the first" with scenarios {
-  probes = ["[150, 60]", "[150, 59.999]", "[140, 70]", "[120, 51]", "[150, 40]"]
-  source = board_json(tongues, "[[5, 5], [5, 95], [150, 40], [150, 80]]", probes)
+  layout = Layout {
+    ..tongues,
+    supports: [(5, 5), (5, 95), (150, 40), (150, 80)],
+    probes: probes_at([(150, 60), (150, 59.999), (140, 70), (120, 51), (150, 40)]),
+  }
+
   report = """
     Board 1: 0 of 5 probes failed
     Board 2: 0 of 5 probes failed
@@ -1193,11 +1108,16 @@ test "the caution counts the probes that are across a gap, and names the first" 
     The bending ignores gaps, so real boards may fail more often.
 
     """
-  expect_report(source, "-n 2", report)
+  expect_report(layout, "-n 2", report)
 }
 
 test "the caution comes after the table, and before the warning" with scenarios {
-  source = board_json(tongues, "[[5, 40], [155, 40], [80, 42]]", ["[10, 10]", "[105, 90]"])
+  layout = Layout {
+    ..tongues,
+    supports: [(5, 40), (155, 40), (80, 42)],
+    probes: probes_at([(10, 10), (105, 90)]),
+  }
+
   report = """
     Board 1: 2 of 2 probes failed
       TP1 lost at +2934 µm, 2534 µm beyond its stroke
@@ -1220,15 +1140,19 @@ test "the caution comes after the table, and before the warning" with scenarios 
     Supports that are nearly in a line, or close together, can do this. Spread them out.
 
     """
-  expect_report(source, "-n 2", report)
+  expect_report(layout, "-n 2", report)
 }
 
 test "a line across a slit, along a hole's edge or past its corner brings no caution"
     with scenarios {
-  outline = "[[0, 0], [160, 0], [160, 50], [100, 50], [100, 30], [60, 30], [60, 70], [100, 70], "
-    + "[100, 50], [160, 50], [160, 100], [0, 100]]"
-  supports = "[[5, 95], [130, 45], [55, 30], [95, 75]]"
-  source = board_json(outline, supports, ["[130, 55]", "[70, 30]", "[105, 65]"])
+  hole: List<Position> = [(100, 50), (100, 30), (60, 30), (60, 70), (100, 70), (100, 50)]
+  layout = Layout {
+    ..usual,
+    outline: usual.outline[..2] + [(160, 50)] + hole + [(160, 50)] + usual.outline[2..],
+    supports: [(5, 95), (130, 45), (55, 30), (95, 75)],
+    probes: probes_at([(130, 55), (70, 30), (105, 65)]),
+  }
+
   report = """
     Board 1: 0 of 3 probes failed
     Board 2: 0 of 3 probes failed
@@ -1237,15 +1161,17 @@ test "a line across a slit, along a hole's edge or past its corner brings no cau
     Failures: 0 (0 bottomed out, 0 lost)
 
     """
-  expect_report(source, "-n 2", report)
+  expect_report(layout, "-n 2", report)
 }
 
 test "supports that are almost in a line give one report, whichever is listed first"
     with scenarios {
-  (others, last) = ("[5, 50.2], [155, 50.3], [155, 50]", "[80, 49.6]")
+  others: List<Position> = [(5, 50.2), (155, 50.3), (155, 50)]
+  middle: Position = (80, 49.6)
+  probes = probes_at([(10, 10)])
   with_tool(() => {
-    write_file("last.json", board_json(plain_outline, "[{others}, {last}]", ["[10, 10]"]))
-    write_file("first.json", board_json(plain_outline, "[{last}, {others}]", ["[10, 10]"]))
+    write_file("last.json", Layout { ..usual, supports: others + [middle], probes }.text())
+    write_file("first.json", Layout { ..usual, supports: [middle] + others, probes }.text())
     report = run("last.json -n 4").stdout
     expect report.contains("TP1 ")
     expect run("first.json -n 4") == CommandResult { stdout: report }
@@ -1264,7 +1190,7 @@ test "an empty read-only folder stops a run with nothing printed or saved" with 
     write_file("controller.json", example_json)
     make_pictures_folder(0o555)
     expect run("controller.json -n 2 --add-supports 3 --save best.json")
-      == unsaved(`"pictures/board-0001.svg": access is denied`)
+      == file_error(`"pictures/board-0001.svg": access is denied`)
     expect read_file("best.json") is none
   })
 }
@@ -1273,8 +1199,7 @@ test "whatever a folder's mode, a run either works or stops with nothing printed
     with scenarios {
   (owner_bits, has_pictures) = (each(0..8), each(false, true))
   options = each("", " --add-supports 1", " --add-supports 1 --save best.json")
-  with_tool(() => {
-    write_file("f.json", chamfered_json)
+  with_fixture(chamfered, () => {
     if has_pictures { expect run("flat.json -n 2").exit_code == 0 }
     make_pictures_folder(owner_bits << 6)
     result = run("f.json -n 1{options}")
