@@ -78,6 +78,12 @@ pub const tippy = Layout {
   probes: probes_at([(40, 10), (80, 50), (120, 95)]),
 }
 
+// A slot cuts this board into two tongues, which are joined on the left.
+pub const tongues = Layout {
+  ..usual,
+  outline: [(0, 0), (160, 0), (160, 49), (20, 49), (20, 51), (160, 51), (160, 100), (0, 100)],
+}
+
 // Its boards fail as given, and it has room for new supports.
 pub const chamfered = Layout {
   ..usual,

@@ -1,13 +1,8 @@
 // The caution that a probe's nearest support is across a gap.
 import server/scenarios
-import ../main { expect_report, usual }
+import ../contact { Stroke }
+import ../main { expect_report, tongues, usual }
 import ../samples { Layout, NewSupports, Position, probes_at }
-
-// A slot cuts this board into two tongues, which are joined on the left.
-const tongues = Layout {
-  ..usual,
-  outline: [(0, 0), (160, 0), (160, 49), (20, 49), (20, 51), (160, 51), (160, 100), (0, 100)],
-}
 
 // The probe is at the tip of the upper tongue, which has no support there.
 const free_tongue = Layout {
@@ -89,6 +84,34 @@ test "a line across a slit, along a hole's edge or past its corner brings no cau
 
     """
   expect_report(layout, "-n 2", report)
+}
+
+test "a board with no supports gets no caution, and the largest seed is allowed" with scenarios {
+  layout = Layout {
+    ..tongues,
+    supports: [],
+    stroke: Stroke { low: -200, high: 200 },
+    probes: probes_at([(155, 55), (10, 50), (155, 5)]),
+  }
+
+  report = """
+    Board 1: 1 of 3 probes failed
+      TP3 lost at +212 µm, 12 µm beyond its stroke
+    Board 2: 2 of 3 probes failed
+      TP1 lost at +231 µm, 31 µm beyond its stroke
+      TP3 bottomed out at -345 µm, 145 µm beyond its stroke
+    Board 3: 1 of 3 probes failed
+      TP3 bottomed out at -295 µm, 95 µm beyond its stroke
+
+    Boards: 3 (3 with failures)
+    Failures: 4 (2 bottomed out, 2 lost)
+
+    Probe  Bottomed out  Lost  Heights (µm)   Stroke (µm)
+    TP3               2     1  -345 to +212  -200 to +200
+    TP1               0     1   +57 to +231  -200 to +200
+
+    """
+  expect_report(layout, "-n 3 --seed 18446744073709551615", report)
 }
 
 test "a suggestion that holds a probe from across a slot comes with a caution" with scenarios {

@@ -5,10 +5,10 @@ import server/scenarios {
   CommandResult, check_concurrent, main_host, read_file, read_file_bytes, write_file,
 }
 import ../main {
-  chamfered, file_error, flat, mark_elements, picture_of, run, spacious_json, with_fixture,
+  chamfered, file_error, flat, mark_elements, picture_of, run, spacious_json, usual, with_fixture,
   with_tool,
 }
-import ../samples { example_json }
+import ../samples { Layout, example_json, probes_at }
 
 fn not_a_picture(name: Str) -> CommandResult {
   advice = "move it, or choose another --out"
@@ -53,6 +53,15 @@ test "a drawing that only has a picture's name isn't removed or replaced" with s
     write_file(path, drawing)
     expect run("flat.json -n 1") == not_a_picture(path.trim_prefix("pictures/"))
     expect read_file(path) == drawing
+  })
+}
+
+test "a drawing stops a run that would never have reached its number" with scenarios {
+  mine = `<svg xmlns="http://www.w3.org/2000/svg"><title>My drawing</title></svg>` + "\n"
+  with_fixture(Layout { ..usual, probes: probes_at([(80, 50)]) }, () => {
+    write_file("pictures/board-0007.svg", mine)
+    expect run("f.json -n 1") == not_a_picture("board-0007.svg")
+    expect read_file("pictures/board-0007.svg") == mine
   })
 }
 

@@ -2,8 +2,8 @@
 import server/scenarios { read_file, write_file }
 import ../contact { Stroke }
 import ../main {
-  chamfered, expect_report, flat, mark_elements, picture_of, refusal, run, spacious_json, usual,
-  with_fixture, with_tool,
+  chamfered, expect_report, flat, mark_elements, picture_of, refusal, run, spacious_json, tongues,
+  usual, with_fixture, with_tool,
 }
 import ../samples { Layout, NewSupports, Position, TestProbe, probes_at, with_new_supports }
 
@@ -81,6 +81,12 @@ test "a padded name with no twin is printed as it's written" with scenarios {
   expect_report(layout, "-n 1", report)
 }
 
+test "a probe may be on a slot's edge, but not a micrometre into the slot" with scenarios {
+  with_fixture(Layout { ..tongues, probes: probes_at([(100, 49), (100, 49.001)]) }, () => {
+    expect run("f.json -n 1") == refusal("probes[1].at_mm: is off the board")
+  })
+}
+
 test "an outline with a stray corner is refused, even if rounding took its width" with scenarios {
   back = each(50.0, 50.0004)
   layout = Layout {
@@ -130,6 +136,20 @@ test "--add-supports is refused before the folder is touched" with scenarios {
     expect run("spacious.json --add-supports {each(0, 21)}")
       == refusal("--add-supports must be 1 to 20 (see --help)")
     expect picture_of(1) == before
+  })
+}
+
+test "--add-supports needs three supports" with scenarios {
+  layout = Layout {
+    ..usual,
+    supports: [(5, 5), (155, 5)],
+    new_supports: NewSupports { grid_mm: 40, clearance_mm: 5 },
+    probes: probes_at([(80, 50)]),
+  }
+
+  with_fixture(layout, () => {
+    expect run("f.json -n 1 --add-supports 1")
+      == refusal("supports_mm: must have at least three for --add-supports")
   })
 }
 

@@ -2,7 +2,7 @@
 import server/scenarios { CommandResult, write_file }
 import ../contact { Stroke }
 import ../main { expect_report, flat, mark_elements, picture_of, run, usual, with_tool }
-import ../samples { Layout, Position, example_json, probes_at }
+import ../samples { Layout, Position, example_json, probes_at, with_own_stroke }
 
 fn title_of(element: Str) -> Text {
   rest = element.cut_text("<title>").1 else panic("a mark has a title")
@@ -44,6 +44,33 @@ test "a fixture that always works has no table" with scenarios {
 }
 
 // This was recorded from the program. If it changes, nobody can run an old result again.
+test "a height at a stroke's end touches, and the height at a support is the tilt" with scenarios {
+  probes = [
+    with_own_stroke("TP1", (80, 50), low: 95, high: 195),
+    with_own_stroke("TP2", (80, 50), low: 96, high: 195),
+    with_own_stroke("TP3", (80, 50), low: -5, high: 95),
+    with_own_stroke("TP4", (80, 50), low: -5, high: 94),
+    with_own_stroke("TP5", (155, 95), low: 0, high: 0),
+  ]
+
+  report = """
+    Board 1: 3 of 5 probes failed
+      TP2 bottomed out at +95 µm, 1 µm beyond its stroke
+      TP4 lost at +95 µm, 1 µm beyond its stroke
+      TP5 bottomed out at -48 µm, 48 µm beyond its stroke
+
+    Boards: 1 (1 with failures)
+    Failures: 3 (2 bottomed out, 1 lost)
+
+    Probe  Bottomed out  Lost  Heights (µm)  Stroke (µm)
+    TP2               1     0    +95 to +95  +96 to +195
+    TP4               0     1    +95 to +95    -5 to +94
+    TP5               1     0    -48 to -48       0 to 0
+
+    """
+  expect_report(Layout { ..usual, probes }, "-n 1 --seed 5", report)
+}
+
 test "the README's example prints what it always has" with scenarios {
   report = """
     Board 1: 0 of 43 probes failed
@@ -143,4 +170,31 @@ test "supports that are almost in a line give one report, whichever is listed fi
     expect report.contains("TP1 ")
     expect run("first.json -n 4") == CommandResult { stdout: report }
   })
+}
+
+test "supports that are almost in a line give the report that they always have" with scenarios {
+  layout = Layout {
+    ..usual,
+    supports: [(80, 49.6), (5, 50.2), (155, 50.3), (155, 50)],
+    probes: probes_at([(10, 10)]),
+  }
+
+  report = """
+    Board 1: 1 of 1 probe failed
+      TP1 bottomed out at -513 µm, 163 µm beyond its stroke
+    Board 2: 1 of 1 probe failed
+      TP1 lost at +472 µm, 72 µm beyond its stroke
+    Board 3: 0 of 1 probe failed
+    Board 4: 0 of 1 probe failed
+    Board 5: 0 of 1 probe failed
+    Board 6: 0 of 1 probe failed
+
+    Boards: 6 (2 with failures)
+    Failures: 2 (1 bottomed out, 1 lost)
+
+    Probe  Bottomed out  Lost  Heights (µm)   Stroke (µm)
+    TP1               1     1  -513 to +472  -350 to +400
+
+    """
+  expect_report(layout, "-n 6", report)
 }

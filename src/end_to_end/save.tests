@@ -7,7 +7,7 @@ import ../contact { Stroke }
 import ../main {
   chamfered, file_error, mark_elements, picture_of, run, usual, with_fixture, with_tool,
 }
-import ../samples { Layout, NewSupports, TestProbe, box, with_own_stroke }
+import ../samples { Layout, NewSupports, TestProbe, box, probes_at, with_own_stroke }
 
 fn save_as(file: Str) -> CommandResult { run("f.json -n 1 --add-supports 1 --save {file}") }
 
@@ -156,6 +156,16 @@ test "--save doesn't replace a file of the user's, or the fixture itself" (own: 
     before = read_file_bytes(file.trim_prefix("./"))
     expect save_as(file) == taken(file)
     expect read_file_bytes(file.trim_prefix("./")) == before
+  })
+}
+
+test "a file that's in the way stops the run before its report, and is left as it was"
+    with scenarios {
+  new_supports = NewSupports { grid_mm: 40, clearance_mm: 5 }
+  with_fixture(Layout { ..usual, new_supports, probes: probes_at([(80, 50)]) }, () => {
+    write_file("best.json", "\{}\n")
+    expect run("f.json -n 2 --add-supports 1 --save best.json") == taken("best.json")
+    expect read_file("best.json") == "\{}\n"
   })
 }
 

@@ -4,7 +4,7 @@ import ../contact { Stroke }
 import ../main {
   expect_report, mark_elements, picture_of, run, spacious_json, tippy, usual, with_tool,
 }
-import ../samples { Layout, NewSupports, TestProbe, probes_at, with_own_stroke }
+import ../samples { Layout, NewSupports, TestProbe, near_line, probes_at, with_own_stroke }
 
 test "one support is suggested if that's enough, though three were allowed" with scenarios {
   layout = Layout {
@@ -103,6 +103,43 @@ test "a support is suggested for boards that tip, though none fail" with scenari
 
     """
   expect_report(layout, "-n 4 --add-supports 2", report)
+}
+
+test "a suggestion may fail more boards in order to tip fewer" with scenarios {
+  layout = Layout {
+    ..usual,
+    supports: near_line(3),
+    stroke: Stroke { low: -9000, high: 9000 },
+    new_supports: NewSupports { grid_mm: 80, clearance_mm: 5 },
+    probes: [
+      TestProbe { name: "TP1", at_mm: (40, 10) },
+      with_own_stroke("TP2", (40, 52), low: -50, high: 50),
+      TestProbe { name: "TP3", at_mm: (120, 95) },
+    ],
+  }
+
+  report = """
+    Sites: 1
+
+    Supports      Tipped boards  Failed boards  Failures  Margin (µm)
+    As given                  2              0         0           +4
+    Add [80, 80]              0              1         1          -15
+
+    Fresh boards 4 to 6: 1 failed as given, 2 with the new supports.
+
+    Board 1: 0 of 3 probes failed
+    Board 2: 1 of 3 probes failed
+      TP2 bottomed out at -65 µm, 15 µm beyond its stroke
+    Board 3: 0 of 3 probes failed
+
+    Boards: 3 (1 with failures)
+    Failures: 1 (1 bottomed out, 0 lost)
+
+    Probe  Bottomed out  Lost  Heights (µm)  Stroke (µm)
+    TP2               1     0     -65 to +9   -50 to +50
+
+    """
+  expect_report(layout, "-n 3 --add-supports 1", report)
 }
 
 test "a step that's no gain is kept if it leads to one" with scenarios {
