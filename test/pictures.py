@@ -1,23 +1,14 @@
 #!/usr/bin/env python3
 """Runs the built program, $PROGRAM, and checks its SVG files against its report."""
-import json
 import math
-import os
 import re
-import subprocess
-from pathlib import Path
-from xml.etree import ElementTree
 
-SVG = "{http://www.w3.org/2000/svg}"
+from tool import SVG, box, make_fixture, run
 
 
-def run(fixture, boards):
+def check_run(fixture, boards):
     """Checks the pictures against the report, and returns them and the failure count."""
-    Path("fixture.json").write_text(json.dumps(fixture))
-    command = [os.environ["PROGRAM"], "fixture.json", "--out", "out", "-n", str(boards)]
-    report = subprocess.run(command, check=True, stdout=subprocess.PIPE, encoding="utf-8").stdout
-    pictures = [ElementTree.parse(path) for path in sorted(Path("out").iterdir())]
-    assert len(pictures) == boards
+    report, pictures = run(fixture, boards)
 
     def count(path):
         return sum(len(picture.findall(path)) for picture in pictures)
@@ -91,37 +82,27 @@ def lattice(columns, rows, width, height):
     ]
 
 
-def fixture(outline, supports, probes, low, high, warp, tilt):
-    return {
-        "outline_mm": outline,
-        "supports_mm": supports,
-        "probes": [{"name": f"<P&{i}>", "at_mm": at} for i, at in enumerate(probes)],
-        "stroke_um": {"low": low, "high": high},
-        "warp_um": warp,
-        "tilt_um": tilt,
-    }
-
-
 # An ordinary board.
-outline = [[0, 0], [160, 0], [160, 100], [0, 100]]
-ordinary = fixture(outline, lattice(2, 2, 160, 100), lattice(9, 7, 160, 100), -150, 200, 750, 100)
-pictures, failures = run(ordinary, 40)
+ordinary = make_fixture(box(160, 100), lattice(2, 2, 160, 100), lattice(9, 7, 160, 100), -150, 200)
+pictures, failures = check_run(ordinary, 40)
 assert failures > 100
 assert sum(check_contours(picture, ordinary["stroke_um"]) for picture in pictures) > 1000
 
 # The same board, on supports that tip it about half the time.
-run({**ordinary, "supports_mm": [[5, 50], [80, 55], [155, 50]]}, 40)
+check_run({**ordinary, "supports_mm": [[5, 50], [80, 55], [155, 50]]}, 40)
 
 # A large round panel, where most probes fail.
 angles = [math.tau * i / 1000 for i in range(1000)]
 outline = [[250 + 360 * math.cos(angle), 250 + 360 * math.sin(angle)] for angle in angles]
-panel = fixture(outline, lattice(30, 30, 500, 500), lattice(100, 100, 500, 500), 0, 1, 3000, 500)
-assert run(panel, 2)[1] > 15_000
+supports, probes = lattice(30, 30, 500, 500), lattice(100, 100, 500, 500)
+panel = make_fixture(outline, supports, probes, low=0, high=1, warp=3000, tilt=500)
+assert check_run(panel, 2)[1] > 15_000
 
 # The ends of every range.
 far, most = 1_000_000, 1_000_000_000
 outline = [[-far, -far], [far, -far], [far, far], [-far, far]]
-run(fixture(outline, [[0, 0], [0.001, 0], [0, 0.001]], outline, -most, most, most, most), 5)
-for outline in ([[0, 0], [0.001, 0], [0, 0.001]], [[-far, 0], [far, 0], [far, 0.001]]):
-    run(fixture(outline, outline[:1], outline, 0, 0, most, most), 5)
-    run(fixture(outline, [], [], 0, 0, 0, 0), 1)
+speck = [[0, 0], [0.001, 0], [0, 0.001]]
+check_run(make_fixture(outline, speck, outline, -most, most, most, most), 5)
+for outline in (speck, [[-far, 0], [far, 0], [far, 0.001]]):
+    check_run(make_fixture(outline, outline[:1], outline, 0, 0, most, most), 5)
+    check_run(make_fixture(outline, [], [], 0, 0, 0, 0), 1)

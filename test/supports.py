@@ -4,28 +4,17 @@ import json
 import os
 import random
 import re
-import subprocess
 import time
 from fractions import Fraction
 from pathlib import Path
 from xml.etree import ElementTree
 
-SVG = "{http://www.w3.org/2000/svg}"
+from tool import SVG, attempt, box, make_fixture, run
 
 
-def run(fixture, boards, *options):
-    Path("fixture.json").write_text(json.dumps(fixture))
-    return run_file("fixture.json", boards, *options)
-
-
-def run_file(path, boards, *options):
-    """Returns the report, and the marks in each picture."""
-    command = [os.environ["PROGRAM"], path, "--out", "out", "-n", str(boards), *options]
-    report = subprocess.run(command, check=True, stdout=subprocess.PIPE, encoding="utf-8").stdout
-    pictures = [ElementTree.parse(path) for path in sorted(Path("out").iterdir())]
-    assert len(pictures) == boards
+def marks_in(pictures):
     marks = [picture.findall(f"{SVG}g[@class='mark']") for picture in pictures]
-    return report, [[ElementTree.tostring(mark) for mark in board] for board in marks]
+    return [[ElementTree.tostring(mark) for mark in board] for board in marks]
 
 
 def plus(fixture, supports):
@@ -48,8 +37,9 @@ def suggest(fixture, boards, most):
     saved = Path("saved.json")
     saved.unlink(missing_ok=True)
     start = time.monotonic()
-    report, marks = run(fixture, boards, "--add-supports", str(most), "--save", saved)
+    report, pictures = run(fixture, boards, "--add-supports", str(most), "--save", saved)
     seconds = time.monotonic() - start
+    marks = marks_in(pictures)
     added = [json.loads(at) for at in re.findall(r"^Add (\[.*\])", report, re.M)]
 
     rules = fixture["new_supports"]
@@ -60,10 +50,11 @@ def suggest(fixture, boards, most):
         assert nearest >= Fraction(str(rules["clearance_mm"])) ** 2
 
     rest = report[report.index("Board 1:") :]
-    assert run(plus(fixture, added), boards) == (rest, marks)
+    for adopted in (plus(fixture, added), saved):
+        its_report, its_pictures = run(adopted, boards)
+        assert (its_report, marks_in(its_pictures)) == (rest, marks)
     whole = {**plus(fixture, added), "new_supports": {"keep_out_mm": [], **rules}}
     assert json.loads(saved.read_bytes()) == whole
-    assert run_file(saved, boards) == (rest, marks)
     assert rank(rest) <= rank(run(fixture, boards)[0])
     return added, seconds
 
@@ -71,15 +62,8 @@ def suggest(fixture, boards, most):
 def rectangle(width, height, supports, probes, stroke, grid, clearance):
     rng = random.Random(1)
     places = [[rng.randint(0, 100 * side) / 100 for side in (width, height)] for _ in range(probes)]
-    return {
-        "outline_mm": [[0, 0], [width, 0], [width, height], [0, height]],
-        "supports_mm": supports,
-        "probes": [{"name": f"P{i}", "at_mm": at} for i, at in enumerate(places)],
-        "stroke_um": {"low": -stroke, "high": stroke},
-        "warp_um": 1500,
-        "tilt_um": 30,
-        "new_supports": {"grid_mm": grid, "clearance_mm": clearance},
-    }
+    fixture = make_fixture(box(width, height), supports, places, -stroke, stroke, 1500, 30)
+    return {**fixture, "new_supports": {"grid_mm": grid, "clearance_mm": clearance}}
 
 
 # The optimized search finds a site that's as good as any that a run of its own finds.
@@ -106,10 +90,7 @@ suggest(rectangle(399, 249, corners, 10_000, 30, 100, 0.001), 1, 1)
 os.mkfifo("pipe")
 os.symlink("out/board-0001.svg", "picture")
 os.symlink("out", "folder")
-Path("fixture.json").write_text(json.dumps(small))
 for name in ("pipe", "picture", "folder/board-0002.svg", "out"):
-    options = ["--out", "out", "-n", "1", "--add-supports", "1", "--save", name]
-    command = [os.environ["PROGRAM"], "fixture.json", *options]
-    result = subprocess.run(command, capture_output=True, encoding="utf-8", timeout=60)
+    result = attempt(small, 1, "--add-supports", "1", "--save", name, timeout=60)
     assert (result.returncode, result.stdout) == (3, "") and name in result.stderr, result
     assert os.listdir("out") == []
