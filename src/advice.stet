@@ -1,7 +1,7 @@
 // Suggests where to add supports, one at a time.
 import ./board { Batch }
 import ./fixture { BadFixture, Fixture, SiteRules }
-import ./outline { Point, are_apart }
+import ./point { Point, are_apart }
 import ./score { Score, failed_among, is_no_worse, score }
 import ./sites { find_sites, is_site }
 import ./trials { score_sites }

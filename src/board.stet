@@ -1,8 +1,10 @@
 // Synthetic boards, and what each probe finds on them.
 import random
+import ./bounds { Spot }
 import ./contact { Contact, classify }
 import ./fixture { Allowance, Fixture, Probe }
-import ./outline { Point, Spot, Survey }
+import ./outline { Survey }
+import ./point { Point }
 import ./tilt { Tilt, random_tilt }
 import ./warp { FreeShape, Plate, Warp, order_changes_no_pins, random_shape }
 

@@ -1,8 +1,10 @@
 // A test fixture and the board that it holds, read from the user's JSON file.
 import json { Json }
 import unicode
+import ./bounds { Bounds }
 import ./contact { Stroke }
-import ./outline { Bounds, Coordinate, Length, Outline, Point, max_length }
+import ./outline { Outline }
+import ./point { Coordinate, Length, Point, max_length }
 
 // In micrometres.
 pub type Allowance = Int where 0 <= it <= max_length
@@ -35,8 +37,8 @@ pub fn Fixture.with_supports(self, added: [Point]) -> Fixture {
 pub data BadFixture { field: Text, reason: Text }
 
 data FixtureFile is Json {
-  outline_mm: List<Millimetres>,
-  supports_mm: List<Millimetres>,
+  outline_mm: List<PositionEntry>,
+  supports_mm: List<PositionEntry>,
   probes: List<ProbeEntry>,
   stroke_um: StrokeEntry,
   warp_um: Allowance,
@@ -44,10 +46,15 @@ data FixtureFile is Json {
   new_supports: NewSupportsEntry?,
 }
 
-type Millimetres = (F64, F64)
-data ProbeEntry { name: Text, at_mm: Millimetres, stroke_um: StrokeEntry? }
+type PositionEntry = (F64, F64)  // In millimetres.
+data ProbeEntry { name: Text, at_mm: PositionEntry, stroke_um: StrokeEntry? }
 data StrokeEntry { low: Coordinate, high: Coordinate }
-data NewSupportsEntry { grid_mm: F64, clearance_mm: F64, keep_out_mm: List<List<Millimetres>> = [] }
+
+data NewSupportsEntry {
+  grid_mm: F64,
+  clearance_mm: F64,
+  keep_out_mm: List<List<PositionEntry>> = [],
+}
 
 pub fn parse(source: [u8]) -> Fixture {
   file = json.decode_strict<FixtureFile>(source) catch e {
@@ -66,7 +73,7 @@ pub fn parse(source: [u8]) -> Fixture {
   Fixture { outline, supports, probes, stroke, warp: file.warp_um, tilt: file.tilt_um, site_rules }
 }
 
-fn read_outline(positions: [Millimetres], field: Str, shape: Str) -> Outline {
+fn read_outline(positions: [PositionEntry], field: Str, shape: Str) -> Outline {
   var corners = List<Point>()
   for i, position in positions { corners.push(read_point(position, "{field}[{i}]")) }
   Outline(corners) catch e { fail BadFixture { field, reason: e.message(shape) } }
@@ -124,7 +131,7 @@ fn read_stroke(entry: StrokeEntry, field: Str) -> Stroke {
   Stroke { low: entry.low, high: entry.high }
 }
 
-fn read_point_on(outline: Outline, position: Millimetres, field: Str) -> Point {
+fn read_point_on(outline: Outline, position: PositionEntry, field: Str) -> Point {
   claim if succeeds { outline.bounds.contains(result) }
 
   point = read_point(position, field)
@@ -132,7 +139,7 @@ fn read_point_on(outline: Outline, position: Millimetres, field: Str) -> Point {
   point
 }
 
-fn read_point(position: Millimetres, field: Str) -> Point {
+fn read_point(position: PositionEntry, field: Str) -> Point {
   Point { x: read_coordinate(position.0, field), y: read_coordinate(position.1, field) }
 }
 

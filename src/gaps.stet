@@ -1,7 +1,7 @@
 // Finds the probes whose nearest support is across a gap. The bending ignores gaps, so it has that
 // support hold a part of the board that may really be free.
 import ./fixture { Fixture, Probe }
-import ./outline { Point, square }
+import ./point { Point, square }
 
 spec fn is_nearest(support: Point, point: Point, supports: [Point]) -> Bool {
   every other in supports {

@@ -1,89 +1,6 @@
 // The shape of a board, seen from above with y going up.
-
-// A kilometre, in micrometres. Up to this, the geometry below is exact in an Int.
-pub const max_length = 1_000_000_000
-
-pub type Coordinate = Int where -max_length <= it <= max_length
-pub type Length = Int where 1 <= it <= max_length
-pub data Point { x: Coordinate, y: Coordinate }
-
-type Millimetres = Decimal(3)
-
-// As it's written in a fixture file.
-pub fn position(point: Point) -> Text { "[{millimetres(point.x)}, {millimetres(point.y)}]" }
-
-pub fn millimetres(micrometres: Int) -> Text {
-  Millimetres.units(micrometres).text().without_trailing_zeros()
-}
-
-pub spec fn are_apart(one: Point, other: Point, distance: Int) -> Bool {
-  square(one.x - other.x) + square(one.y - other.y) >= square(distance)
-}
-
-pub spec fn square(number: Int) -> Int { number * number }
-
-pub fn Point.squared_distance(self, other: Point) -> Int {
-  (@x - other.x) * (@x - other.x) + (@y - other.y) * (@y - other.y)
-}
-
-// Exactly `clearance` apart will do.
-pub fn Point.is_clear_of(self, other: Point, clearance: Length) -> Bool {
-  claim result == are_apart(self, other, clearance)
-
-  @squared_distance(other) >= clearance * clearance
-}
-
-// The rectangle around a board.
-pub data Bounds { left: Coordinate, right: Coordinate, bottom: Coordinate, top: Coordinate }
-  where left < right, bottom < top
-
-pub fn Bounds.width(self) -> Int { @right - @left }
-
-pub fn Bounds.height(self) -> Int { @top - @bottom }
-
-pub fn Bounds.contains(self, point: Point) -> Bool {
-  @left <= point.x <= @right and @bottom <= point.y <= @top
-}
-
-// How many points in the bounds have an x and a y that are whole multiples of `grid`.
-pub fn Bounds.grid_size(self, grid: Length) -> Int {
-  multiples(@left, @right, grid) * multiples(@bottom, @top, grid)
-}
-
-// Returns the points that `grid_size` counts, in order of x and then of y.
-pub fn Bounds.grid_points(self, grid: Length) -> List<Point> {
-  claim every point in result { point.x % grid == 0 and point.y % grid == 0 }
-
-  rows = multiples(@bottom, @top, grid)
-  List.filled_by(@grid_size(grid), i => {
-    Point {
-      x: (@left.ceil_div(grid) + i / rows) * grid,
-      y: (@bottom.ceil_div(grid) + i % rows) * grid,
-    }
-  })
-}
-
-fn multiples(low: Coordinate, high: Coordinate, grid: Length) -> Int {
-  high.floor_div(grid) - low.ceil_div(grid) + 1
-}
-
-// A position for floating-point work. It's measured from the middle of the bounds, in units of
-// their diagonal, so the numbers are about the same size on any board.
-pub data Spot { x: F64, y: F64 }
-
-pub fn Spot.squared_distance(self, other: Spot) -> F64 {
-  (@x - other.x) * (@x - other.x) + (@y - other.y) * (@y - other.y)
-}
-
-pub fn Bounds.spot(self, point: Point) -> Spot { @spot_at(F64(point.x), F64(point.y)) }
-
-fn Bounds.spot_at(self, x: F64, y: F64) -> Spot {
-  diagonal = F64(@width()).hypot(F64(@height()))
-  Spot {
-    x: (2.0 * x - F64(@left + @right)) / (2.0 * diagonal),
-    y: (2.0 * y - F64(@bottom + @top)) / (2.0 * diagonal),
-  }
-}
+import ./bounds { Bounds, Spot }
+import ./point { Length, Point, position, square }
 
 // A polygon whose edges don't cross, and have its inside beside them all the way. Its corners may
 // go around in either direction.
@@ -210,7 +127,7 @@ fn Outline.patches(self) -> List<Patch> {
     for share in gauss_shares {
       y = F64(low) + share * F64(high - low)
       for ends in sides.map(edge => edge.x_at(y)).sorted_by(x => x).chunks(2) {
-        patches.append(@bounds.row_of_patches(ends[0], ends[1], y, F64(high - low) / 2.0))
+        patches.append(row_of_patches(@bounds, ends[0], ends[1], y, F64(high - low) / 2.0))
       }
     }
   }
@@ -218,14 +135,14 @@ fn Outline.patches(self) -> List<Patch> {
   patches
 }
 
-fn Bounds.row_of_patches(self, left: F64, right: F64, y: F64, height: F64) -> List<Patch> {
+fn row_of_patches(bounds: Bounds, left: F64, right: F64, y: F64, height: F64) -> List<Patch> {
   width = max(right - left, least_width)
-  steps = (width / F64(@width()) * F64(patch_steps)).ceil().to_int()
+  steps = (width / F64(bounds.width()) * F64(patch_steps)).ceil().to_int()
     else panic("a row is no wider than the board")
   step = width / F64(steps)
   List.filled_by(2 * steps, i => {
     x = left + step * (F64(i / 2) + gauss_shares[i % 2])
-    Patch { spot: @spot_at(x, y), area: step / 2.0 * height }
+    Patch { spot: bounds.spot_at(x, y), area: step / 2.0 * height }
   })
 }
 

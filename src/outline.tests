@@ -1,6 +1,6 @@
 import math { tau }
-import ./fixture { parse }
-import ./samples { fixture_json, l_shape, points, small_shapes }
+import ./point { Coordinate, max_length }
+import ./samples { l_shape, points, small_shapes }
 
 test "an L has its edges and its inside, but not its notch" {
   x = each(-1, 0, 1, 79_999, 80_000, 80_001, 160_000, 160_001)
@@ -37,12 +37,6 @@ test "an outline needs an area, and corners that are in order" {
   expect Outline(points([(1, 1), (1, 1), (1, 1)])) fails :no_area
   expect Outline(points([(0, 0), (0, 0), (2, 2), (5, 5)])) fails :no_area
   expect Outline(points([(0, 0), (9, 0), (0, 9), (9, 9)])) fails :crossing
-}
-
-test "a spot is measured from the middle, in diagonals" {
-  bounds = Bounds { left: 10, right: 50, bottom: -30, top: 0 }
-  expect bounds.spot(Point { x: 30, y: -15 }) == Spot { x: 0.0, y: 0.0 }
-  expect bounds.spot(Point { x: 50, y: -30 }) == Spot { x: 0.4, y: -0.3 }
 }
 
 test "a survey has every corner, and stays out of a notch" {
@@ -159,20 +153,4 @@ test "a sliver of any width is part of the board" {
   tip = Point { x: far, y: far - 1 }
   sliver = Outline([Point { x: -far, y: -far }, tip, Point { x: far - 1, y: far - 2 }])
   expect sliver.contains(tip)
-}
-
-test "a position is in exact millimetres, without trailing zeros" {
-  expect position(Point { x: 100_000, y: 0 }) == "[100, 0]"
-  expect position(Point { x: -500, y: 12_340 }) == "[-0.5, 12.34]"
-  expect position(Point { x: 1, y: -1_000_000_000 }) == "[0.001, -1000000]"
-}
-
-test "a fixture file reads a position back exactly" (x: Coordinate, y: Coordinate) {
-  source = fixture_json
-    .replace(
-      "[0, 0], [160, 0], [160, 100], [0, 100]",
-      "[-1e6, -1e6], [1e6, -1e6], [1e6, 1e6], [-1e6, 1e6]",
-    )
-    .replace("[5, 95]", position(Point { x, y }))
-  expect parse(source).supports[3] == Point { x, y }
 }

@@ -3,7 +3,7 @@ import markup
 import ./bands { Band, Level }
 import ./board { Batch, Board }
 import ./contours { Grid, Vertex }
-import ./outline { Point }
+import ./point { Point }
 import ./report
 import ./view { Pixel, View, closed_path }
 

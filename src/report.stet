@@ -4,7 +4,7 @@ import ./advice { Advice, FreshBoards }
 import ./board { Board, Reading }
 import ./contact { Stroke }
 import ./gaps { Gaps }
-import ./outline { position }
+import ./point { position }
 import ./score { Score }
 import ./summary { Summary, Tally }
 

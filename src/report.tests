@@ -1,7 +1,8 @@
 import ./board { Batch }
 import ./fixture { parse }
 import ./gaps { find_gaps }
-import ./outline { Outline, Point }
+import ./outline { Outline }
+import ./point { Point }
 import ./samples { Layout, fixture_json, near_line, position_of, probes_at, small_shapes }
 
 test "the warning writes a large total as a board's first line does" {

@@ -2,7 +2,8 @@
 import json { Json }
 import ./contact { Stroke }
 import ./fixture { Fixture, parse }
-import ./outline { Outline, Point }
+import ./outline { Outline }
+import ./point { Point }
 
 // Makes points from whole millimetres.
 pub fn points(millimetres: [(Int, Int)]) -> List<Point> {

@@ -4,7 +4,7 @@ import json
 import ./contact { Stroke }
 import ./fixture { Fixture, Probe, SiteRules, parse }
 import ./gallery { Gallery }
-import ./outline { millimetres, position }
+import ./point { millimetres, position }
 
 pub type BadFile = taken(path: Path) | reserved(path: Path)
 

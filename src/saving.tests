@@ -1,4 +1,4 @@
-import ./outline { Coordinate, Length, Point }
+import ./point { Coordinate, Length, Point }
 import ./samples { Layout, NewSupports, fixture_json, points, with_new_supports }
 
 test "a file has every field, the new supports last, and a line for each probe" {

@@ -1,6 +1,6 @@
 // Finds the places where a new support may go.
 import ./fixture { Fixture, SiteRules }
-import ./outline { Point, are_apart }
+import ./point { Point, are_apart }
 
 pub spec fn is_site(point: Point, fixture: Fixture, rules: SiteRules) -> Bool {
   point.x % rules.grid == 0

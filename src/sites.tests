@@ -1,4 +1,5 @@
-import ./outline { Outline, max_length }
+import ./outline { Outline }
+import ./point { max_length }
 import ./samples { Layout, box, points, position_of, probes_at }
 
 fn every_10_mm(clearance: Int, keep_outs: List<Outline> = []) -> SiteRules {

@@ -1,7 +1,7 @@
 // Thin-plate splines. Such a spline is the shape that a thin plate takes when it's pushed to given
 // heights at a few pins: of all the surfaces through those heights, the one that bends least.
+import ./bounds { Spot }
 import ./cholesky { Cholesky, dot }
-import ./outline { Spot }
 import ./plane { Plane }
 
 // The plate shifts and leans for free, as far as the pins settle how. They don't settle its lean

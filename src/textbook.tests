@@ -1,6 +1,6 @@
 // A thin-plate spline as the textbooks give it, to compare the real one with. It shares none of
 // that one's code, works in millimetres, and needs three pins that aren't in a line.
-import ./outline { Point }
+import ./point { Point }
 
 // `weights` has a force for each pin, and then a plane's height and its two slopes.
 pub type TextbookSpline { pins: List<Point>, weights: List<F64> }

@@ -1,7 +1,8 @@
 // The lean of a whole board, with its supports, about the middle of its bounds.
 import random
+import ./bounds { Bounds, Spot }
 import ./fixture { Allowance }
-import ./outline { Bounds, Coordinate, Point, Spot }
+import ./point { Coordinate, Point }
 
 // How far two corners of the bounds rise, in micrometres. The corners opposite them sink as far.
 pub data Tilt { top_right: Coordinate, bottom_right: Coordinate }

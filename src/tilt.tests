@@ -1,16 +1,16 @@
-const bounds = Bounds { left: -20_000, right: 140_000, bottom: 5000, top: 105_000 }
+const board = Bounds { left: -20_000, right: 140_000, bottom: 5000, top: 105_000 }
 
 test "opposite corners move in opposite ways, and the middle stays" (tilt: Tilt) {
-  expect tilt.at(bounds, Point { x: 140_000, y: 105_000 }) == tilt.top_right
-  expect tilt.at(bounds, Point { x: -20_000, y: 5000 }) == -tilt.top_right
-  expect tilt.at(bounds, Point { x: 140_000, y: 5000 }) == tilt.bottom_right
-  expect tilt.at(bounds, Point { x: -20_000, y: 105_000 }) == -tilt.bottom_right
-  expect tilt.at(bounds, Point { x: 60_000, y: 55_000 }) == 0
+  expect tilt.at(board, Point { x: 140_000, y: 105_000 }) == tilt.top_right
+  expect tilt.at(board, Point { x: -20_000, y: 5000 }) == -tilt.top_right
+  expect tilt.at(board, Point { x: 140_000, y: 5000 }) == tilt.bottom_right
+  expect tilt.at(board, Point { x: -20_000, y: 105_000 }) == -tilt.bottom_right
+  expect tilt.at(board, Point { x: 60_000, y: 55_000 }) == 0
 }
 
 test "the whole height is within a micrometre of the unrounded one" (tilt: Tilt, x: u16, y: u16) {
   point = Point { x: 2 * Int(x), y: 5000 + Int(y) }
-  expect F64(tilt.at(bounds, point)).is_near(tilt.unrounded(bounds, bounds.spot(point)), 1.001)
+  expect F64(tilt.at(board, point)).is_near(tilt.unrounded(board, board.spot(point)), 1.001)
 }
 
 test "the largest tilt of the largest board doesn't overflow" {

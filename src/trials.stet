@@ -4,7 +4,7 @@ import parallel
 import ./board { Batch, Board }
 import ./contact { Stroke }
 import ./fixture { Fixture }
-import ./outline { Point }
+import ./point { Point }
 import ./score { Score, margin }
 import ./tipping { Tipping }
 import ./warp { FreeShape, Plate }

@@ -1,5 +1,6 @@
 // Where a board goes in its picture.
-import ./outline { Bounds, Point, Spot }
+import ./bounds { Bounds, Spot }
+import ./point { Point }
 
 // A position in the picture, where y goes down.
 pub data Pixel { x: F64, y: F64 }

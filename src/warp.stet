@@ -3,9 +3,11 @@
 import math { tau }
 import random
 import extra/perlin
+import ./bounds { Bounds, Spot }
 import ./fixture { Allowance }
-import ./outline { Bounds, Outline, Point, Spot, Survey }
+import ./outline { Outline, Survey }
 import ./plane { Plane, best_fit }
+import ./point { Point }
 import ./spline { Influence, Pins, Spline }
 
 // What every board in one fixture has in common, worked out once.
