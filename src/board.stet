@@ -3,8 +3,8 @@ import random
 import ./bounds { Spot }
 import ./contact { Contact, classify }
 import ./fixture { Allowance, Fixture, Probe }
-import ./outline { Survey }
 import ./point { Point }
+import ./survey { Survey }
 import ./tilt { Tilt, random_tilt }
 import ./warp { FreeShape, Plate, Warp, order_changes_no_pins, random_shape }
 
@@ -58,7 +58,7 @@ pub fn Board.count(self, contact: Contact) -> Int {
 // All the boards that one seed gives for one fixture.
 pub type Batch { pub readonly fixture: Fixture, pub readonly seed: u64, plate: Plate }
   claim @plate.supports == @fixture.supports
-  claim identical(@plate.survey, @fixture.outline.survey())
+  claim identical(@plate.survey, Survey(@fixture.outline))
 
   // So a fixture gives the same boards, whether its supports were read or added later.
   claim identical(@plate, Plate(@fixture.outline, @fixture.supports))
@@ -89,7 +89,7 @@ fn arrival(
 
 pub fn Batch.board(self, number: Int) -> Board {
   // It's the board that this seed and number give for the fixture's outline, warp and tilt.
-  spec expected = arrival(@fixture.outline.survey(), @fixture.warp, @fixture.tilt, @seed, number)
+  spec expected = arrival(Survey(@fixture.outline), @fixture.warp, @fixture.tilt, @seed, number)
   claim result.number == number
   claim identical(result.warp.free, expected.0) and result.tilt == expected.1
   claim identical(result.warp, @plate.pin(result.warp.free))

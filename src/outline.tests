@@ -39,18 +39,6 @@ test "an outline needs an area, and corners that are in order" {
   expect Outline(points([(0, 0), (9, 0), (0, 9), (9, 9)])) fails :crossing
 }
 
-test "a survey has every corner, and stays out of a notch" {
-  board = l_shape()
-  spots = board.survey().spots
-  expect board.corners.all(corner => spots.has(board.bounds.spot(corner)))
-  expect spots.size > 1000
-  expect not spots.any(spot => spot.x > 0.0 and spot.y > 0.0)
-}
-
-test "a survey's patches add up to the board's area" {
-  expect l_shape().survey().patches.sum(patch => patch.area).is_near(12e9, 1.0)
-}
-
 test "edges can't cross at a corner, or go around twice" {
   expect Outline(points([(0, 0), (10, 10), (10, 0), (5, 5), (0, 10)])) fails :crossing
   expect Outline(points([(0, 0), (5, 5), (10, 10), (10, 0), (5, 5), (0, 10)])) fails :crossing
@@ -113,10 +101,7 @@ fn expect_stray(corners: [Point]) {
 type Cell = Int where 0 <= it < 9
 type Cells = List<Cell> where it.size <= 8
 
-// With so few places for corners, edges often touch or overlap.
-test "an outline is accepted just when it goes once around some area, and nowhere else" (
-  cells: Cells,
-) {
+fn expect_as_modelled(cells: [Cell]) {
   corners = cells.map(cell => Point { x: cell % 3, y: cell / 3 })
   if has_crossing(edges_of(corners)) {
     expect Outline(corners) fails :crossing
@@ -136,6 +121,16 @@ test "an outline is accepted just when it goes once around some area, and nowher
     else => expect Outline(corners) fails :crossing
   }
 }
+
+// With so few places for corners, edges often touch or overlap.
+test "an outline is accepted just when it goes once around some area, and nowhere else" (
+  cells: Cells,
+) {
+  expect_as_modelled(cells)
+}
+
+// Generated corners seldom do this.
+test "the model agrees about edges that cross at a corner" { expect_as_modelled([0, 8, 2, 4, 6]) }
 
 // A detour may be a slit, or run along an edge, or leave the board, or do each for part of its way.
 test "a detour out and back is accepted just when it has the inside beside it all the way" {

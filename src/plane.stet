@@ -1,7 +1,7 @@
 // Flat surfaces, which may lean.
 import ./bounds { Spot }
 import ./cholesky { Cholesky }
-import ./outline { Patch }
+import ./survey { Patch }
 
 pub data Plane { middle: F64 = 0.0, x_slope: F64 = 0.0, y_slope: F64 = 0.0 }
 

@@ -5,10 +5,11 @@ import random
 import extra/perlin
 import ./bounds { Bounds, Spot }
 import ./fixture { Allowance }
-import ./outline { Outline, Survey }
+import ./outline { Outline }
 import ./plane { Plane, best_fit }
 import ./point { Point }
 import ./spline { Influence, Pins, Spline }
+import ./survey { Survey }
 
 // What every board in one fixture has in common, worked out once.
 pub type Plate {
@@ -20,9 +21,9 @@ pub type Plate {
 
 pub fn Plate.new(outline: Outline, supports: [Point]) -> Plate {
   claim result.supports == supports
-  claim identical(result.survey, outline.survey())
+  claim identical(result.survey, Survey(outline))
 
-  survey = outline.survey()
+  survey = Survey(outline)
   pins = pins_at(by_position(supports), outline.bounds, survey)
   Plate { bounds: outline.bounds, supports: copy supports, survey, pins }
 }
