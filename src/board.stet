@@ -3,10 +3,11 @@ import random
 import ./bounds { Spot }
 import ./contact { Contact, classify }
 import ./fixture { Allowance, Fixture, Probe }
+import ./free_shape { FreeShape, random_shape }
 import ./point { Point }
 import ./survey { Survey }
 import ./tilt { Tilt, random_tilt }
-import ./warp { FreeShape, Plate, Warp, order_changes_no_pins, random_shape }
+import ./warp { Plate, Warp, order_changes_no_pins }
 
 // One probe on one board.
 pub type Reading {

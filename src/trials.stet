@@ -4,10 +4,11 @@ import parallel
 import ./board { Batch, Board }
 import ./contact { Stroke }
 import ./fixture { Fixture }
+import ./free_shape { FreeShape }
 import ./point { Point }
 import ./score { Score, margin }
 import ./tipping { Tipping }
-import ./warp { FreeShape, Plate }
+import ./warp { Plate }
 
 // Only this many boards are held at once, so that memory doesn't grow with a run's length.
 const boards_at_once = 128

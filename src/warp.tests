@@ -1,3 +1,7 @@
+import math { tau }
+import random
+import ./fixture { Allowance }
+import ./free_shape { random_shape }
 import ./samples { l_shape, points, rectangle }
 import ./textbook { TextbookSpline }
 
