@@ -57,7 +57,7 @@ pub fn Board.count(self, contact: Contact) -> Int {
 }
 
 // All the boards that one seed gives for one fixture.
-pub type Batch { pub readonly fixture: Fixture, pub readonly seed: u64, plate: Plate }
+pub type Batch { pub readonly fixture: Fixture, pub readonly seed: u64, pub readonly plate: Plate }
   claim @plate.supports == @fixture.supports
   claim identical(@plate.survey, Survey(@fixture.outline))
 

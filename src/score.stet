@@ -42,13 +42,15 @@ pub fn score(batch: Batch, count: Int, skipped: Int = 0) -> Score {
   }
 }
 
-pub spec fn failures_on(board: Board) -> Int {
+// These two restate `Board.failures` for the counts below. That's ordinary code, which the prover
+// can't follow inside a sum or a count over all of a run's boards. Their claims hold them to it.
+spec fn failures_on(board: Board) -> Int {
   claim result == board.failures().size
 
   board.readings.count(reading => reading.contact is not :touching)
 }
 
-pub spec fn has_failed(board: Board) -> Bool {
+spec fn has_failed(board: Board) -> Bool {
   claim result == (board.failures().size > 0)
 
   any reading in board.readings { reading.contact is not :touching }

@@ -6,7 +6,7 @@ import ./fixture { Fixture }
 pub data Peak { board: Int, probe_name: Text, height: Int }
 
 pub type Tipping {
-  pub readonly limit: Int,  // A height that's further than this from zero tips its board.
+  pub readonly limit: Int,
   pub readonly tipped_boards: Int = 0,
   pub readonly furthest: Peak? = none,  // Of the heights that are beyond the limit.
 }
@@ -22,10 +22,17 @@ spec fn Tipping.reaches(self, height: Int) -> Bool {
   @furthest is some(peak) and max(peak.height, -peak.height) >= max(height, -height)
 }
 
+// A height that's further than this from zero tips its board.
+pub fn tipping_limit(fixture: Fixture) -> Int {
+  claim result == limit_for(fixture)
+
+  3 * fixture.warp + fixture.tilt
+}
+
 pub fn Tipping.new(fixture: Fixture) -> Tipping {
   claim result.limit == limit_for(fixture) and result.tipped_boards == 0
 
-  Tipping { limit: 3 * fixture.warp + fixture.tilt }
+  Tipping { limit: tipping_limit(fixture) }
 }
 
 // A tie goes to the board that was added first, and then to its first probe.

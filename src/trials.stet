@@ -7,8 +7,7 @@ import ./fixture { Fixture }
 import ./free_shape { FreeShape }
 import ./point { Point }
 import ./score { Score, margin }
-import ./tipping { Tipping }
-import ./warp { Plate }
+import ./tipping { tipping_limit }
 
 // Only this many boards are held at once, so that memory doesn't grow with a run's length.
 const boards_at_once = 128
@@ -18,10 +17,9 @@ const no_boards = Score { tipped_boards: 0, failed_boards: 0, failures: 0, margi
 // Returns the score of the first `count` boards for each site, with one more support there.
 pub fn score_sites(batch: Batch, count: Int, sites: [Point]) -> List<Score> {
   fixture = batch.fixture
-  plate = Plate(fixture.outline, fixture.supports)
   points = fixture.probes.map(probe => probe.at)
   strokes = fixture.probes.map(probe => probe.stroke)
-  limit = Tipping(fixture).limit
+  limit = tipping_limit(fixture)
 
   var scores = List.filled(sites.size, no_boards)
   for done in 0..count by boards_at_once {
@@ -30,7 +28,7 @@ pub fn score_sites(batch: Batch, count: Int, sites: [Point]) -> List<Score> {
     })
 
     scores.parallel_each((i, edit total) => {
-      trial = plate.with_support(sites[i])
+      trial = batch.plate.with_support(sites[i])
       gauge = trial.gauge(points)
       for board in boards {
         warps = trial.pin(board.shape).at_each(gauge, board.free_heights)
