@@ -37,7 +37,7 @@ pub data FreshBoards { first: Int, last: Int, failed_as_given: Int, failed_as_ad
 
 pub data Advice {
   rules: SiteRules,
-  sites: Int,  // How many there were before any was taken.
+  site_count: Int,  // How many there were before any was taken.
   as_given: Score,
   steps: List<Step>,
   suggested: Batch,            // The same boards, with the steps' supports too.
@@ -85,7 +85,7 @@ pub fn advise(given: Batch, count: Int, request: Request) -> Advice {
   var sites = find_sites(given.fixture, rules)
   var advice = Advice {
     rules,
-    sites: sites.size,
+    site_count: sites.size,
     as_given: score(given, count),
     steps: [],
     suggested: given,

@@ -34,14 +34,14 @@ test "a request needs new_supports, a probe and three supports" {
 }
 
 test "no support is added if no board fails, if there's no site, or if none helps" {
-  (layout, sites) = each(
+  (layout, site_count) = each(
     (Layout { ..coarse(), warp: 10 }, 6),
     (coarse(clearance: 60), 0),
     (Layout { ..coarse(), warp: 0, tilt: 5000 }, 6),
   )
 
   advice = advice_for(layout, 1, 2, 20)
-  expect advice.sites == sites and advice.steps.is_empty()
+  expect advice.site_count == site_count and advice.steps.is_empty()
 }
 
 test "a new support may be exactly the clearance from another, and the sites can run out" {
@@ -58,7 +58,7 @@ test "a new support may be exactly the clearance from another, and the sites can
   }
 
   advice = advice_for(layout, 1, 20, 20)
-  expect (advice.sites, advice.steps.size) == (2, taken)
+  expect (advice.site_count, advice.steps.size) == (2, taken)
   expect advice.steps.all(step => step.score.failed_boards > 0)
 }
 
@@ -107,7 +107,7 @@ fn plain_advice(given: Layout, seed: u64, count: Int, most: Int) -> Advice {
 
   Advice {
     rules,
-    sites: find_sites(given.fixture(), rules).size,
+    site_count: find_sites(given.fixture(), rules).size,
     as_given: scores[0],
     steps: copy steps[..kept],
     suggested: Batch(suggested.fixture(), seed),

@@ -3,6 +3,7 @@
 import ./fixture { Fixture, Probe }
 import ./point { Point, square }
 
+// These two give the rule as README.md does, and `is_cut_off` is proved to follow it.
 spec fn is_nearest(support: Point, point: Point, supports: [Point]) -> Bool {
   every other in supports {
     square(point.x - support.x) + square(point.y - support.y)
@@ -18,16 +19,16 @@ spec fn is_across_gap(point: Point, fixture: Fixture) -> Bool {
   }
 }
 
-// `across` is in the fixture's order, and `probes` counts all that the fixture has.
-pub data Gaps { across: List<Probe>, probes: Int }
+// `across` is in the fixture's order, and `probe_count` is of all that the fixture has.
+pub data Gaps { across: List<Probe>, probe_count: Int }
 
 pub fn find_gaps(fixture: Fixture) -> Gaps {
   claim result.across == fixture.probes.filter(probe => is_across_gap(probe.at, fixture))
-  claim result.probes == fixture.probes.size
+  claim result.probe_count == fixture.probes.size
 
   Gaps {
     across: fixture.probes.filter(probe => is_cut_off(probe.at, fixture)),
-    probes: fixture.probes.size,
+    probe_count: fixture.probes.size,
   }
 }
 

@@ -135,7 +135,7 @@ fn advised_picture(added: [(Int, Int)]) -> Text {
   part = Outline(points([(80, 80), (120, 80), (120, 200)]))
   advice = Advice {
     rules: SiteRules { grid: 1000, clearance: 1000, keep_outs: [part] },
-    sites: 0,
+    site_count: 0,
     as_given: score(batch, 1),
     steps: points(added).map(site => Step { site, score: score(batch, 1) }),
     suggested: batch,

@@ -20,7 +20,7 @@ pub fn advice_lines(advice: Advice) -> Text {
   }
 
   scores = unicode.format_table(rows, [:left, :right, :right, :right, :right])
-  "Sites: {advice.sites}\n\n{scores}\n{fresh_line(advice.fresh)}\n\n"
+  "Sites: {advice.site_count}\n\n{scores}\n{fresh_line(advice.fresh)}\n\n"
 }
 
 fn score_row(supports: Str, layout: Score) -> List<Text> {
@@ -117,7 +117,7 @@ fn caution(gaps: Gaps) -> Text {
   }
 
   first = gaps.across.first() else return ""
-  share = "{gaps.across.size} of {gaps.probes.with_noun("probe")}"
+  share = "{gaps.across.size} of {gaps.probe_count.with_noun("probe")}"
   """
 
     Caution: the nearest support is across a gap for {share}, starting with {first.name}.
