@@ -1,15 +1,14 @@
 // Finds room for the names of the failed probes.
-import ./view { Pixel, page_width }
+import ./symbols { dot_radius, mark_radius }
+import ./view { Pixel, scale_x }
 
 pub data Mark { name: Text, at: Pixel }
 pub data Label { name: Text, middle: Pixel }
 
 // Sizes in pixels. The viewer chooses the font, so a character's width is an estimate.
-const mark_radius = 9.0
-const dot_radius = 4.0
 const char_width = 8.0
 const label_height = 14.0
-const right_margin = 170.0  // The scale is here.
+const right_limit = scale_x - 10.0
 
 // Labels each mark that has room beside it, giving the earlier ones first choice. `dots` are the
 // probes that are touching.
@@ -51,6 +50,4 @@ fn Area.overlaps(self, other: Area) -> Bool {
     and (@middle.y - other.middle.y).abs() < @half_height + other.half_height
 }
 
-fn Area.is_on_page(self) -> Bool {
-  @half_width <= @middle.x <= page_width - right_margin - @half_width
-}
+fn Area.is_on_page(self) -> Bool { @half_width <= @middle.x <= right_limit - @half_width }

@@ -3,13 +3,15 @@ import markup
 import ./advice { Advice }
 import ./bands { split_into_bands }
 import ./board { Batch, Board, Reading }
-import ./contact { Contact }
 import ./fixture { Fixture }
 import ./labels { Mark, place_labels }
 import ./outline { Outline }
 import ./relief
 import ./report
-import ./view { Pixel, View, closed_path, page_height, page_width }
+import ./symbols { keep_out_symbol, new_support_symbol, support_symbol, symbol }
+import ./view {
+  Frame, Pixel, View, around_board, caption_y, closed_path, key_y, page_height, page_width,
+}
 
 const style: Html = embed "picture_style.svg"
 const advice_style: Html = embed "advice_style.svg"
@@ -86,7 +88,7 @@ fn backdrop(batch: Batch, board: Board, advice: Advice?, view: View) -> Html {
     {style}
     <rect width="100%" height="100%" fill="#fff"/>
     <text class="headline" x="40" y="48">{report.headline(board)}</text>
-    <text class="note" x="40" y="74">{conditions(board, fixture, batch.seed)}</text>
+    <text class="note" x="40" y="{caption_y}">{conditions(board, fixture, batch.seed)}</text>
     <clipPath id="board"><path d="{edge}" clip-rule="evenodd"/></clipPath>
     <g clip-path="url(#board)">{relief.contour_map(batch, board, bands, view)}</g>
     {relief.scale(bands)}
@@ -154,44 +156,15 @@ fn probe(role: Str, reading: Reading, view: View) -> Html {
     """
 }
 
-// The shapes differ as well as the colors, so that they can be told apart in gray.
-fn symbol(contact: Contact) -> Html {
-  match contact {
-    :touching => `<circle class="touching" r="3"/>`
-    :bottomed_out => `<path class="bottomed-out" d="M-9,-5.5 9,-5.5 0,10Z"/>`
-    :lost => `<path class="lost" d="M-9,5.5 9,5.5 0,-10Z"/>`
-  }
-}
-
-fn support_symbol(at: Pixel) -> Html {
-  """
-    <g class="support" transform="translate({at.pair()})"><circle r="8"/><path d="M-8,0H8M0,-8V8"/></g>
-
-    """
-}
-
-fn new_support_symbol(at: Pixel) -> Html {
-  """
-    <g class="new-support" transform="translate({at.pair()})"><rect x="-8" y="-8" width="16" height="16"/><path d="M-5,0H5M0,-5V5"/></g>
-
-    """
-}
-
 // A keep-out may overhang the board by any amount, so they're cut off short of the page's text.
 fn keep_outs(parts: [Outline], view: View) -> Html {
+  Frame { left, right, top, bottom } = around_board
   shapes = parts.map(part => keep_out_symbol(part.corners.map(corner => view.pixel(corner))))
   """
     {advice_style}
-    <clipPath id="around-board"><rect x="16" y="90" width="908" height="604"/></clipPath>
+    <clipPath id="around-board"><rect x="{left}" y="{top}" width="{right - left}" height="{bottom - top}"/></clipPath>
     <g clip-path="url(#around-board)">
     {shapes}</g>
-
-    """
-}
-
-fn keep_out_symbol(corners: [Pixel]) -> Html {
-  """
-    <path class="keep-out" d="{closed_path(corners)}"/>
 
     """
 }
@@ -199,7 +172,7 @@ fn keep_out_symbol(corners: [Pixel]) -> Html {
 fn key(has_advice: Bool = false) -> Html {
   more: Html = if has_advice { advice_key() } else { "" }
   """
-    <g class="key" transform="translate(48,712)">
+    <g class="key" transform="translate(48,{key_y})">
     <g>{symbol(:bottomed_out)}<text x="16" y="5">bottomed out</text></g>
     <g transform="translate(140,0)">{symbol(:lost)}<text x="16" y="5">lost</text></g>
     <g transform="translate(216,0)">{symbol(:touching)}<text x="12" y="5">touching</text></g>

@@ -5,7 +5,7 @@ import ./board { Batch, Board }
 import ./contours { Grid, Vertex }
 import ./point { Point }
 import ./report
-import ./view { Pixel, View, closed_path }
+import ./view { Pixel, View, closed_path, scale_x }
 
 const cell_size = 8.0  // In pixels.
 
@@ -62,7 +62,7 @@ pub fn scale(bands: [Band]) -> Html {
   }
 
   """
-    <g transform="translate(940,140)"><text class="note" y="-16">Height (µm)</text>
+    <g transform="translate({scale_x},140)"><text class="note" y="-16">Height (µm)</text>
     {swatches}{ticks}</g>
     """
 }

@@ -1,4 +1,4 @@
-// Where a board goes in its picture.
+// Where things go on a picture's page.
 import ./bounds { Bounds, Spot }
 import ./point { Point }
 
@@ -13,7 +13,22 @@ pub fn closed_path(pixels: [Pixel]) -> Text { "M{pixels.map(pixel => pixel.pair(
 pub const page_width = 1100.0
 pub const page_height = 740.0
 
-// The board is as large as will fit in this part of the page, below the title and beside the key.
+// The caption is above the board, the scale is to its right, and the key is below it.
+pub const caption_y = 74.0
+pub const scale_x = 940.0
+pub const key_y = 712.0
+
+pub data Frame { left: F64, right: F64, top: F64, bottom: F64 }
+
+// What overhangs the board may go this far, and still be clear of those three.
+pub const around_board = Frame {
+  left: 16.0,
+  right: scale_x - 16.0,
+  top: caption_y + 16.0,
+  bottom: key_y - 18.0,
+}
+
+// The board itself is as large as will fit in this part of that frame.
 const area_middle = Pixel { x: 470.0, y: 395.0 }
 const area_width = 860.0
 const area_height = 560.0
