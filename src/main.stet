@@ -119,9 +119,13 @@ fn report_on(batch: Batch, count: BoardCount, advice: Advice?, edit gallery: Gal
     }
   }
 
+  extras = advice.map(shown => {
+    picture.Extras { keep_outs: shown.rules.keep_outs, new_supports: shown.new_supports() }
+  })
+
   io.with_stdout(print => {
     if advice is some(suggested) { print(report.advice_lines(suggested)) }
-    summary = check_each(batch, count, advice, edit gallery, print)
+    summary = check_each(batch, count, extras, edit gallery, print)
     print(report.summary_lines(summary, find_gaps(batch.fixture)))
   })
 }
@@ -130,7 +134,7 @@ fn report_on(batch: Batch, count: BoardCount, advice: Advice?, edit gallery: Gal
 fn check_each(
   batch: Batch,
   count: BoardCount,
-  advice: Advice?,
+  extras: picture.Extras?,
   edit gallery: Gallery,
   print: fn([u8]) fails io.Error,
 ) -> Summary {
@@ -138,7 +142,7 @@ fn check_each(
 
   // The nth picture is of the nth board, so no board is left out or counted twice.
   claim before Gallery.add(saved, svg) {
-    svg == picture.file_contents(batch, batch.board(saved.size + 1), advice)
+    svg == picture.file_contents(batch, batch.board(saved.size + 1), extras)
   }
 
   claim if succeeds { Gallery.add.calls.size == count }
@@ -166,7 +170,7 @@ fn check_each(
     }
 
     board = batch.board(done + 1)
-    gallery.add(picture.file_contents(batch, board, advice))
+    gallery.add(picture.file_contents(batch, board, extras))
     summary.add(board)
     print(report.board_lines(board))
   }

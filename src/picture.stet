@@ -1,11 +1,11 @@
 // Draws one board as SVG, seen from above.
 import markup
-import ./advice { Advice }
 import ./bands { split_into_bands }
 import ./board { Batch, Board, Reading }
 import ./fixture { Fixture }
 import ./labels { Mark, place_labels }
 import ./outline { Outline }
+import ./point { Point }
 import ./relief
 import ./report
 import ./symbols { keep_out_symbol, new_support_symbol, support_symbol, symbol }
@@ -14,7 +14,7 @@ import ./view {
 }
 
 const style: Html = embed "picture_style.svg"
-const advice_style: Html = embed "advice_style.svg"
+const extras_style: Html = embed "extras_style.svg"
 
 // Each of these is in a picture once for each mark, or for each mark of one class. A probe's name
 // can't add one, since its < is escaped.
@@ -22,16 +22,19 @@ pub const any_mark = `<g class="mark"`
 pub const bottomed_out_mark = `</title><path class="bottomed-out"`
 pub const lost_mark = `</title><path class="lost"`
 
-// Returns the contents of a board's SVG file. If there's advice, the batch has to have its
-// supports.
-pub fn file_contents(batch: Batch, board: Board, advice: Advice? = none) -> Text {
-  claim result == draw(batch, board, advice).xml()
+// What --add-supports adds to a picture. `new_supports` says which of the fixture's supports to
+// draw as new.
+pub data Extras { keep_outs: List<Outline>, new_supports: List<Point> }
+
+// Returns the contents of a board's SVG file.
+pub fn file_contents(batch: Batch, board: Board, extras: Extras? = none) -> Text {
+  claim result == draw(batch, board, extras).xml()
   claim result.count(any_mark) == board.failures().size
   claim result.count(bottomed_out_mark) == board.count(:bottomed_out)
   claim result.count(lost_mark) == board.count(:lost)
 
   // The proof of `draw` doesn't rule out a stray mark in the rest of the picture, or cover `xml`.
-  contents = draw(batch, board, advice).xml()
+  contents = draw(batch, board, extras).xml()
   if contents.count(any_mark) != board.failures().size
       or contents.count(bottomed_out_mark) != board.count(:bottomed_out)
       or contents.count(lost_mark) != board.count(:lost) {
@@ -41,12 +44,13 @@ pub fn file_contents(batch: Batch, board: Board, advice: Advice? = none) -> Text
   contents
 }
 
-fn draw(batch: Batch, board: Board, advice: Advice? = none) -> Html {
+fn draw(batch: Batch, board: Board, extras: Extras? = none) -> Html {
   // The marks are all there, whole and in order.
   claim result.text().bytes.contains(source_of(marks(board, View(batch.fixture.outline.bounds))))
 
   view = View(batch.fixture.outline.bounds)
-  surround(backdrop(batch, board, advice, view), marks(board, view), overlay(advice))
+  layers = layers_for(batch.fixture.supports, extras, view)
+  surround(backdrop(batch, board, layers, view), marks(board, view), overlay(layers))
 }
 
 spec fn source_of(elements: [Html]) -> [u8] { elements.flat_map(element => element.text().bytes) }
@@ -61,26 +65,30 @@ fn surround(take start: Html, elements: [Html], end: Html) -> Html {
   start
 }
 
+// The parts of a picture that its extras change.
+data Layers { supports: List<Html>, keep_outs: Html = "", more_keys: Html = "" }
+
+fn layers_for(supports: [Point], extras: Extras?, view: View) -> Layers {
+  shown = extras else return Layers { supports: supports.map(at => support_symbol(view.pixel(at))) }
+  Layers {
+    supports: supports.map(at => {
+      pixel = view.pixel(at)
+      if shown.new_supports.has(at) { new_support_symbol(pixel) } else { support_symbol(pixel) }
+    }),
+    keep_outs: keep_outs(shown.keep_outs, view),
+    more_keys: extras_key(),
+  }
+}
+
 // The start of the file, with all that's behind the marks. A name's size depends on the viewer's
 // font, so the names go behind every probe, where they can't hide one or take the pointer from it.
-fn backdrop(batch: Batch, board: Board, advice: Advice?, view: View) -> Html {
+fn backdrop(batch: Batch, board: Board, layers: Layers, view: View) -> Html {
   fixture = batch.fixture
   edge = closed_path(fixture.outline.corners.map(corner => view.pixel(corner)))
   (lowest, highest) = batch.height_range(board)
   bands = split_into_bands(lowest, highest, fixture.stroke)
-  parts: Html = if advice is some(given) { keep_outs(given.rules.keep_outs, view) } else { "" }
-  supports = fixture.supports.map(support => {
-    is_new = advice is some(given) and given.new_supports().has(support)
-    if is_new {
-      new_support_symbol(view.pixel(support))
-    } else {
-      support_symbol(view.pixel(support))
-    }
-  })
-
-  touching = board.readings
-    .filter(reading => reading.contact is :touching)
-    .map(reading => probe("probe", reading, view))
+  touching = board.readings.filter(reading => reading.contact is :touching)
+  dots = touching.map(reading => probe("probe", reading, view))
 
   """
     <svg xmlns="http://www.w3.org/2000/svg" viewBox="0 0 {page_width} {page_height}" width="{page_width}" height="{page_height}">
@@ -92,19 +100,19 @@ fn backdrop(batch: Batch, board: Board, advice: Advice?, view: View) -> Html {
     <clipPath id="board"><path d="{edge}" clip-rule="evenodd"/></clipPath>
     <g clip-path="url(#board)">{relief.contour_map(batch, board, bands, view)}</g>
     {relief.scale(bands)}
-    {parts}<path class="edge" d="{edge}"/>
-    {supports}
-    {names(board, view)}
-    {touching}
+    {layers.keep_outs}<path class="edge" d="{edge}"/>
+    {layers.supports}
+    {names(board.failures(), touching, view)}
+    {dots}
 
     """
 }
 
 // The end of the file, with all that's in front of the marks.
-fn overlay(advice: Advice?) -> Html {
+fn overlay(layers: Layers) -> Html {
   """
 
-    {key(has_advice: advice is not none)}
+    {key(layers.more_keys)}
     </svg>
 
     """
@@ -130,13 +138,11 @@ fn marks(board: Board, view: View) -> List<Html> {
 }
 
 // Where the probes are crowded, the worst failures are named first.
-fn names(board: Board, view: View) -> List<Html> {
-  worst_first = board.failures()
+fn names(failures: [Reading], touching: [Reading], view: View) -> List<Html> {
+  worst_first = failures
     .sorted_by(reading => -reading.overrun())
     .map(reading => Mark { name: reading.probe.name, at: view.pixel(reading.probe.at) })
-  dots = board.readings
-    .filter(reading => reading.contact is :touching)
-    .map(reading => view.pixel(reading.probe.at))
+  dots = touching.map(reading => view.pixel(reading.probe.at))
   var texts = List<Html>()
   for label in place_labels(worst_first, dots) {
     texts.push("""
@@ -161,7 +167,7 @@ fn keep_outs(parts: [Outline], view: View) -> Html {
   Frame { left, right, top, bottom } = around_board
   shapes = parts.map(part => keep_out_symbol(part.corners.map(corner => view.pixel(corner))))
   """
-    {advice_style}
+    {extras_style}
     <clipPath id="around-board"><rect x="{left}" y="{top}" width="{right - left}" height="{bottom - top}"/></clipPath>
     <g clip-path="url(#around-board)">
     {shapes}</g>
@@ -169,8 +175,7 @@ fn keep_outs(parts: [Outline], view: View) -> Html {
     """
 }
 
-fn key(has_advice: Bool = false) -> Html {
-  more: Html = if has_advice { advice_key() } else { "" }
+fn key(more: Html = "") -> Html {
   """
     <g class="key" transform="translate(48,{key_y})">
     <g>{symbol(:bottomed_out)}<text x="16" y="5">bottomed out</text></g>
@@ -181,7 +186,7 @@ fn key(has_advice: Bool = false) -> Html {
     """
 }
 
-fn advice_key() -> Html {
+fn extras_key() -> Html {
   swatch =
     [(560.0, -8.0), (584.0, -8.0), (584.0, 8.0), (560.0, 8.0)].map(((x, y)) => Pixel { x, y })
   """

@@ -1,8 +1,6 @@
-import ./advice { Step }
 import ./board { Batch }
-import ./fixture { SiteRules, parse }
+import ./fixture { parse }
 import ./samples { Layout, box, example_json, fixture_json, points, with_own_stroke }
-import ./score { score }
 
 test "a probe is drawn at its place, with the symbol for its contact" {
   fixture = parse(fixture_json)
@@ -133,15 +131,7 @@ test "a probe's name can't pass for a mark" {
 fn advised_picture(added: [(Int, Int)]) -> Text {
   batch = Batch(parse(fixture_json), 7).with_supports(points(added))
   part = Outline(points([(80, 80), (120, 80), (120, 200)]))
-  advice = Advice {
-    rules: SiteRules { grid: 1000, clearance: 1000, keep_outs: [part] },
-    site_count: 0,
-    as_given: score(batch, 1),
-    steps: points(added).map(site => Step { site, score: score(batch, 1) }),
-    suggested: batch,
-  }
-
-  file_contents(batch, batch.board(3), advice)
+  file_contents(batch, batch.board(3), Extras { keep_outs: [part], new_supports: points(added) })
 }
 
 test "new supports have their own symbol, and keep-outs are drawn at their places" {
