@@ -71,7 +71,7 @@ test "a height at a stroke's end touches, and the height at a support is the til
   expect_report(Layout { ..usual, probes }, "-n 1 --seed 5", report)
 }
 
-test "the README's example prints what it always has" with scenarios {
+test "the controller example prints what it always has" with scenarios {
   report = """
     Board 1: 0 of 43 probes failed
     Board 2: 5 of 43 probes failed
