@@ -49,9 +49,9 @@ These are the ones that neither SPEC.md nor README.md gives.
   its supports before it bends, so one or two don't bend it at all.
 - Supports are in a line when they miss it by no more than a hundredth of its length, and a
   hundredth of the board's reach from it: half a millimetre, down the middle of a 160 by 100 mm
-  board. The board then bends to meet them, even if there are only three, and an exact line doesn't
-  lean it across that line. Just beyond that it leans instead, by up to about a hundred times its
-  warp.
+  board. The board then bends to meet them, even if there are only three. Just beyond that it leans
+  instead, by up to about a hundred times its warp. Supports that are exactly in a line don't lean
+  it across that line.
 - The supports tilt too, so the height at a support is the tilt.
 
 ### The report and the pictures

@@ -124,7 +124,7 @@ outside. Each step adds a support at the best site, with ties going to the large
 fewest steps that do best are kept. Chosen supports flatter their own boards, as they do above, so
 the fresh line tries as many new boards.
 
-To adopt a suggestion, add `--save FILE` to `--add-supports`, and use that fixture from then on:
+To adopt a suggestion, add `--save FILE`, which needs `--add-supports`, and use FILE from then on:
 
     tmp/main examples/controller.json --out out/boards --add-supports 3 --save out/best.json
     tmp/main out/best.json --out out/boards
